@@ -1,0 +1,27 @@
+// The tables. The tests check every statement in the program against them.
+import server/db
+import server/idempotency_sql
+
+pub type Migrations {}
+
+// At startup the server runs any of these that it hasn't run before. To change a table, add a step
+// at the end, and never edit one that has run.
+pub Migrations is db.Schema {
+  steps = [
+    // Another app has another id, so neither starts on the other's database.
+    db.app_id("294733918df41a28"),
+    idempotency_sql.create_table,
+    db.step(
+      "create_ticket",
+      """
+        create table ticket (
+          id bigserial primary key,
+          email text not null,
+          bike text not null,
+          problem text not null,
+          taken_in_at timestamptz not null default now());
+        create index ticket_by_email on ticket (email, id)
+        """,
+    ),
+  ]
+}

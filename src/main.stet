@@ -1,0 +1,44 @@
+// A bike shop's repair tickets, as an HTTP API on Postgres. Any number of copies can share the
+// database. NOTES.md lists the rules that must always hold.
+
+import cores
+import settings
+import system
+import server/config
+import server/db { Db }
+import server/http
+import ./access { Role }
+import ./database
+import ./tickets
+
+fn add_routes(edit router: http.Router<Text>) {
+  tickets.add_routes(edit router)
+  router.health("/healthz", () => true)
+}
+
+fn main() {
+  system.private_file_modes()  // so that this machine's other users can't read what it saves
+  host = settings.host("HOST") else "127.0.0.1"
+  port = settings.port("PORT") else 8080
+  mechanics = config.tokens_from_env("MECHANIC_TOKENS")
+  http_config = http.Config { max_body: 65_536, staff_role: Int(Role.mechanic) }
+
+  // Check the settings first, since a migration can't be undone.
+  http_config.validate(host)
+
+  var opened = db.open_from_settings(db.all_serializable())
+  opened.migrate<database.Migrations>()
+
+  cores.each(config.core_count(port), _ => {
+    with Db = opened {
+      http.serve(
+        host,
+        port,
+        http_config,
+        request => access.sign_in(request, mechanics),
+        http.json_errors,
+        add_routes,
+      )
+    }
+  })
+}
