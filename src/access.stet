@@ -1,11 +1,14 @@
 // Who is calling, and which rows they may reach. A statement takes each table from one of these
 // functions, and the library adds the owner's condition, so a handler can't forget it.
 
+import error
 import sql
 import server/auth
 import server/config
-import server/http { Staff }
+import server/http { MaybeStaff, SignedIn, Staff }
+import server/session
 import server/tables
+import server/verbs
 
 // ## Callers
 
@@ -14,11 +17,37 @@ pub type Role = customer | mechanic
 
 pub type Mechanic = Staff<Text>
 
+pub type CustomerOrMechanic = MaybeStaff<Text>
+
+// Someone who has confirmed that `email` is theirs. A mechanic isn't one.
+pub check Customer { pub readonly email: Text }
+
+pub Customer is verbs.Caller<Text> {
+  checks = ["customer"]
+
+  fn admit(take by: SignedIn<Text>, _given: (), edit _tx: verbs.NoDatabase) -> Customer {
+    if by.role != Int(Role.customer) { fail error.forbidden("Only a customer can do that.") }
+    Customer { email: by.id }
+  }
+}
+
+// Parts can take weeks, so a session doesn't end early for being idle.
+pub const sessions = session.Rules { lifetime: 720h, idle_timeout: 720h, token_transport: :bearer }
+
+// A session ends if its stamp changes. Customers have no password, so theirs never does.
+pub const stamp: Str = "confirmed"
+
 pub fn sign_in(request: http.SignInRequest, mechanics: config.Tokens) -> auth.SignIn<Text> {
-  // No address has a colon before its @, so the prefix keeps a mechanic from being taken for a
-  // customer, whatever their name is.
   proof = auth.verify_token(request.bearer(), mechanics)
-  auth.by_proof_lookup(proof, proved => :found("mechanic:{proved.id}", Int(Role.mechanic)))
+  if proof is not none {
+    // No address has a colon before its @, so the prefix keeps a mechanic from being taken for a
+    // customer, whatever their name is.
+    return auth.by_proof_lookup(proof, proved => :found("mechanic:{proved.id}", Int(Role.mechanic)))
+  }
+
+  session.identify(request, sessions, email => {
+    :found(session.Stamp { hash: stamp }, email, Int(Role.customer))
+  })
 }
 
 // ## Tables
@@ -32,4 +61,10 @@ Tickets is tables.OfMember {
 
 pub fn all_tickets(mechanic: Mechanic) -> sql.Writable<Tickets, sql.Everyone> {
   Tickets.whole().for_staff(mechanic)
+}
+
+// A mechanic sees every ticket, and a customer only those for their address.
+pub fn visible_tickets(user: CustomerOrMechanic) -> sql.Rows<Tickets> {
+  if user.staff is some(mechanic) { return all_tickets(mechanic).read_only() }
+  Tickets.readable(user.caller.owner())
 }

@@ -1,6 +1,9 @@
 // The tables. The tests check every statement in the program against them.
 import server/db
 import server/idempotency_sql
+import server/jobs_sql
+import server/members_sql
+import server/session_sql
 
 pub type Migrations {}
 
@@ -23,5 +26,8 @@ pub Migrations is db.Schema {
         create index ticket_by_email on ticket (email, id)
         """,
     ),
+    jobs_sql.create_calls_table,
+    members_sql.create_email_code_table,
+    session_sql.create_table,
   ]
 }

@@ -7,12 +7,20 @@ import system
 import server/config
 import server/db { Db }
 import server/http
+import server/session
+import server/session_sql
 import ./access { Role }
+import ./confirming
 import ./database
+import ./outbox { Outbox }
 import ./tickets
 
-fn add_routes(edit router: http.Router<Text>) {
+fn add_routes(edit router: http.Router<Text>, mailer: Outbox) {
+  from mailer
+
+  confirming.add_routes(edit router)
   tickets.add_routes(edit router)
+  router.background(() => confirming.mail_codes(mailer))
   router.health("/healthz", () => true)
 }
 
@@ -24,20 +32,23 @@ fn main() {
   http_config = http.Config { max_body: 65_536, staff_role: Int(Role.mechanic) }
 
   // Check the settings first, since a migration can't be undone.
+  session.bearer_only()
   http_config.validate(host)
+  _ = outbox.from_settings()
 
   var opened = db.open_from_settings(db.all_serializable())
   opened.migrate<database.Migrations>()
 
   cores.each(config.core_count(port), _ => {
-    with Db = opened {
+    mailer = outbox.from_settings()  // Each core needs its own relay.
+    with Db = opened, session.Sessions = session_sql.in_db() {
       http.serve(
         host,
         port,
         http_config,
         request => access.sign_in(request, mechanics),
         http.json_errors,
-        add_routes,
+        router => add_routes(edit router, mailer),
       )
     }
   })

@@ -1,9 +1,15 @@
 // These tests run the real server beside an empty database, on a simulated network and clock.
+import error
 import json
 import keys { FakeKeys }
+import tasks
 import server/db { Schema }
-import server/scenarios { Reply, TestClient, anonymous, as_user }
+import server/scenarios {
+  Reply, TestClient, anonymous, as_user, becomes_true, checkpoint, day, mail_relay_address,
+  move_clock,
+}
 import server/test_db
+import ./address
 
 with scenarios
 
@@ -16,7 +22,11 @@ fn with_server(scene: fn()) {
   test_db.run(
     main,
     database.Migrations.steps,
-    settings: ["MECHANIC_TOKENS=max:{mechanic_token}"],
+    settings: [
+      "MECHANIC_TOKENS=max:{mechanic_token}",
+      "SMTP={mail_relay_address("smtp")}",
+      "MAIL_FROM=shop@example.com",
+    ],
     scene,
   )
 }
@@ -31,6 +41,31 @@ fn new_ticket(email: Str, bike: Str = "Red tourer") -> Text {
   json.object().put("email", email).put("bike", bike).put("problem", "It skips gears.").finish()
 }
 
+fn take_in(name: Str) -> Int {
+  mechanic().post("/tickets", new_ticket("{name}@example.com", "{name}'s tourer")).int_at("id")
+}
+
+fn mailed_code(email: Str) -> Text {
+  since = checkpoint()
+  expect anonymous().post("/codes", json.object().put("email", email).finish()).status() == 202
+  expect becomes_true(20s, () => not codes_since(since, email).is_empty())
+  codes_since(since, email)[0]
+}
+
+fn codes_since(since: scenarios.Checkpoint, email: Str) -> List<Text> {
+  since.outgoing_calls("MAIL {email.lower_ascii()}")
+    .filter_map(mail => { copy (try mail.body.cut_text("Your code is ").1).lines()[0] })
+}
+
+fn send_code(email: Str, code: Str) -> Reply {
+  anonymous().post("/session", json.object().put("email", email).put("code", code).finish())
+}
+
+fn confirmed(name: Str) -> TestClient {
+  email = "{name}@example.com"
+  with_token(name, send_code(email, mailed_code(email)).text_at("token"))
+}
+
 // ## Taking in a bike
 
 test "only a mechanic takes in a bike, and only for a real address" {
@@ -43,4 +78,52 @@ test "only a mechanic takes in a bike, and only for a real address" {
     expect mechanic().post("/tickets", body).status() == 201
     expect test_db.rows("select email from ticket") == [[some("ann@example.com")]]
   })
+}
+
+// ## Confirming an address
+
+test "a customer sees the tickets for their address, however it was typed, and no others" {
+  with_server(() => {
+    id = mechanic().post("/tickets", new_ticket("ANN@example.com")).int_at("id")
+    _ = take_in("bo")
+    code = mailed_code("Ann@Example.com")
+    ann = with_token("ann", send_code("ann@EXAMPLE.com", code).text_at("token"))
+    listed = ann.get("/tickets")
+    expect listed.int_at("items.size") == 1 and listed.int_at("items.0.id") == id
+    expect mechanic().get("/tickets").int_at("items.size") == 2
+    expect anonymous().get("/tickets").status() == 401
+    expect ann.post("/tickets", new_ticket("ann@example.com")).status() == 403
+  })
+}
+
+test "a code works once, for its own address, within an hour" {
+  with_server(() => {
+    since = checkpoint()
+    (anns, bos) = (mailed_code("ann@example.com"), mailed_code("bo@example.com"))
+    expect send_code("ann@example.com", bos).status() == 403
+    expect send_code("ann@example.com", "").status() == 403
+    statuses = tasks.map_index(2, _ => send_code("ann@example.com", anns).status())
+    expect statuses.sorted() == [201, 403]
+    expect since.places_reached(anns) == [:mail("ann@example.com")]
+
+    move_clock(61m)
+    expect send_code("bo@example.com", bos).status() == 403
+  })
+}
+
+test "a session ends when its customer signs out, or after 30 days" {
+  with_server(() => {
+    (ann, bo) = (confirmed("ann"), confirmed("bo"))
+    expect ann.delete("/session").status() == 204
+    expect ann.get("/tickets").status() == 401
+
+    move_clock(day * 29)
+    expect bo.get("/tickets").status() == 200
+    move_clock(day * 2)
+    expect bo.get("/tickets").status() == 401
+  })
+}
+
+test "no customer can confirm a mechanic's id as their address" {
+  expect address.normalize("mechanic:ann@example.com") fails error.Error { status: 400, .. }
 }

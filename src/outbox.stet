@@ -1,0 +1,28 @@
+// Sends the shop's mail to one customer at a time.
+import settings
+import smtp
+import server/jobs
+import server/mail
+
+pub type Outbox { relay: mail.Relay, sender: smtp.Mailbox }
+
+pub fn from_settings() -> Outbox {
+  address = settings.parsed("MAIL_FROM", text => smtp.Address.parse(text), "an email address")
+    else fail settings.invalid("MAIL_FROM", "is required")
+
+  var relay = mail.relay("SMTP")
+  if settings.has("SMTP_LOGIN") { relay = relay.with_login_from_env("SMTP_LOGIN") }
+  Outbox { relay, sender: smtp.Mailbox { name: "", address } }
+}
+
+// Makes one try, for a job that repeats it. Mailboxes may hide a second mail with the same `key`.
+pub fn Outbox.send(self, to: smtp.Address, subject: Str, text: Str, key: Str = "") {
+  message = smtp.Mail {
+    sender: @sender,
+    to: [smtp.Mailbox { name: "", address: to }],
+    subject,
+    text,
+  }
+
+  jobs.require_sent(mail.try_send_smtp(@relay, key, message))
+}
