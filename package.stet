@@ -9,4 +9,4 @@ limits src/main.stet
   // One file says which rows a statement can reach. Plain SQL can reach any (stet doc POSTGRES).
   only src/access may use server/tables
   only src/confirming may use auth.any_sign_in_as
-  nobody may use db.unchecked
+  only src/changes may use server/db_group, db.unchecked

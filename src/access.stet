@@ -59,12 +59,34 @@ Tickets is tables.OfMember {
   member_column = "email"
 }
 
-pub fn all_tickets(mechanic: Mechanic) -> sql.Writable<Tickets, sql.Everyone> {
+pub type Lines {}
+
+Lines is tables.OfParent {
+  Parent = Tickets
+  name = "ticket_line"
+  parent_column = "ticket_id"
+}
+
+pub fn tickets_to_add(mechanic: Mechanic) -> sql.Writable<Tickets, sql.Everyone> {
   Tickets.whole().for_staff(mechanic)
 }
 
+// The tickets that someone may read, with all that belongs to them.
+pub type Visible { pub readonly tickets: sql.Rows<Tickets>, parents: sql.Parents<Tickets> }
+
+pub fn Visible.lines(self) -> sql.Rows<Lines> { Lines.under(@parents).readable() }
+
+pub fn visible_to_mechanic(mechanic: Mechanic) -> Visible {
+  all = Tickets.whole().for_staff(mechanic)
+  Visible { tickets: all.read_only(), parents: all.as_parents() }
+}
+
+fn visible_to_owner(owner: auth.Owner) -> Visible {
+  Visible { tickets: Tickets.readable(owner), parents: Tickets.as_parents(owner) }
+}
+
 // A mechanic sees every ticket, and a customer only those for their address.
-pub fn visible_tickets(user: CustomerOrMechanic) -> sql.Rows<Tickets> {
-  if user.staff is some(mechanic) { return all_tickets(mechanic).read_only() }
-  Tickets.readable(user.caller.owner())
+pub fn visible_to(user: CustomerOrMechanic) -> Visible {
+  if user.staff is some(mechanic) { return visible_to_mechanic(mechanic) }
+  visible_to_owner(user.caller.owner())
 }

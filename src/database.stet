@@ -1,5 +1,6 @@
 // The tables. The tests check every statement in the program against them.
 import server/db
+import server/db_group
 import server/idempotency_sql
 import server/jobs_sql
 import server/members_sql
@@ -29,5 +30,20 @@ pub Migrations is db.Schema {
     jobs_sql.create_calls_table,
     members_sql.create_email_code_table,
     session_sql.create_table,
+    db_group.create_table,
+    db.step(
+      "create_ticket_line",
+      """
+        alter table ticket add estimate_cents bigint not null default 0;
+        create table ticket_line (
+          ticket_id bigint not null references ticket,
+          id bigserial,
+          kind text not null,
+          description text not null,
+          quantity bigint not null,
+          unit_cents bigint not null,
+          primary key (ticket_id, id))
+        """,
+    ),
   ]
 }

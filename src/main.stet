@@ -14,12 +14,14 @@ import ./confirming
 import ./database
 import ./outbox { Outbox }
 import ./tickets
+import ./workshop
 
 fn add_routes(edit router: http.Router<Text>, mailer: Outbox) {
   from mailer
 
   confirming.add_routes(edit router)
   tickets.add_routes(edit router)
+  workshop.add_routes(edit router)
   router.background(() => confirming.mail_codes(mailer))
   router.health("/healthz", () => true)
 }

@@ -66,6 +66,19 @@ fn confirmed(name: Str) -> TestClient {
   with_token(name, send_code(email, mailed_code(email)).text_at("token"))
 }
 
+fn line(kind: Str, unit_cents: Int, quantity: Int = 1) -> Text {
+  json.object()
+    .put("kind", kind)
+    .put("description", "A new chain")
+    .put("quantity", quantity)
+    .put("unit_cents", unit_cents)
+    .finish()
+}
+
+fn add_part(id: Int, cents: Int) -> Reply {
+  mechanic().post("/tickets/{id}/lines", line("part", cents))
+}
+
 // ## Taking in a bike
 
 test "only a mechanic takes in a bike, and only for a real address" {
@@ -126,4 +139,44 @@ test "a session ends when its customer signs out, or after 30 days" {
 
 test "no customer can confirm a mechanic's id as their address" {
   expect address.normalize("mechanic:ann@example.com") fails error.Error { status: 400, .. }
+}
+
+// ## Lines
+
+test "a mechanic adds, replaces and removes lines, and the customer follows the estimate" {
+  with_server(() => {
+    (id, other, ann) = (take_in("ann"), take_in("bo"), confirmed("ann"))
+    added = mechanic().post("/tickets/{id}/lines", line("labor", 1_500, quantity: 3))
+    expect added.status() == 201 and added.int_at("lines.0.total_cents") == 4_500
+    part_id = add_part(id, 2_000).int_at("lines.1.id")
+    path = "/tickets/{id}/lines/{part_id}"
+    expect mechanic().put(path, line("part", 2_601)).int_at("estimate_cents") == 7_101
+    expect ann.get("/tickets/{id}").int_at("estimate_cents") == 7_101
+
+    expect ann.delete(path).status() == 403
+    expect ann.get("/tickets/{other}").status() == 404
+    expect mechanic().delete("/tickets/{other}/lines/{part_id}").status() == 404
+    expect mechanic().delete(path).int_at("estimate_cents") == 4_500
+    expect mechanic().delete(path).status() == 404
+    expect add_part(999, 100).status() == 404
+  })
+}
+
+test "a line is in whole cents, and in range" {
+  with_server(() => {
+    id = take_in("ann")
+    fraction = `{"kind":"part","description":"Bell","unit_cents":9.5}`
+    for body in [fraction, line("part", -1), line("part", 1, quantity: 0), line("storage", 1)] {
+      expect mechanic().post("/tickets/{id}/lines", body).status() == 400
+    }
+  })
+}
+
+test "lines that are added at the same time all count" {
+  with_server(() => {
+    id = take_in("ann")
+    statuses = simulate(only: [], () => tasks.map_index(3, i => add_part(id, 100 + i).status()))
+    expect statuses == [201, 201, 201]
+    expect mechanic().get("/tickets/{id}").int_at("estimate_cents") == 303
+  })
 }

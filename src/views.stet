@@ -1,0 +1,36 @@
+// What a client is shown of a ticket.
+import format
+import json { Json }
+import sql { Row }
+import server/db { Tx }
+import ./access { Visible }
+import ./repair { LineKind }
+
+pub data Summary { id: Int, email: Text, bike: Text, estimate_cents: Int, taken_in_at: Moment }
+pub Summary is Json, Row
+
+pub data LineView {
+  id: Int,
+  kind: LineKind,
+  description: Text,
+  quantity: Int,
+  unit_cents: Int,
+  total_cents: Int,
+}
+
+pub LineView is Json, Row
+
+pub data TicketView { summary: format.Flat<Summary>, problem: Text, lines: List<LineView> }
+pub TicketView is Json
+
+data TicketRow is Row { summary: Summary, problem: Text }
+
+pub fn find(edit tx: Tx, visible: Visible, id: Int) -> TicketView? {
+  ticket = try tx.find<TicketRow>(visible.tickets, id)
+  lines = tx.all<LineView>("""
+    select *, quantity * unit_cents as total_cents from {visible.lines()}
+    where ticket_id = {id} order by id
+    """)
+
+  TicketView { summary: format.Flat(ticket.summary), problem: ticket.problem, lines }
+}

@@ -1,0 +1,63 @@
+// The mechanics' routes. Each handler returns a ticket's id, and the reply shows that ticket.
+import json { Json }
+import server/db { Tx }
+import server/http { Created }
+import server/row
+import server/verbs { Verbs }
+import ./access { Mechanic }
+import ./address
+import ./changes { Changed }
+import ./repair { Line, LineKind, Price, Quantity }
+import ./views { TicketView }
+
+pub fn add_routes(edit router: http.Router<Text>) {
+  router.change_then("POST /tickets", take_in, show_created)
+  router.change_then("POST /tickets/:id/lines", add_line, show_created)
+  router.change_then("PUT /tickets/:id/lines/:line_id", replace_line, show)
+  router.change_then("DELETE /tickets/:id/lines/:line_id", remove_line, show)
+}
+
+fn show(mechanic: Mechanic, edit tx: Tx, id: Int) -> TicketView? {
+  views.find(edit tx, access.visible_to_mechanic(mechanic), id)
+}
+
+fn show_created(mechanic: Mechanic, edit tx: Tx, id: Int) -> Created<TicketView>? {
+  Created(try show(mechanic, edit tx, id))
+}
+
+type Description = Text where 1 <= it.char_count() <= 200
+type Problem = Text where 1 <= it.char_count() <= 4_000
+
+data NewTicket is Json { email: Text, bike: Description, problem: Problem }
+
+fn take_in(mechanic: Mechanic, edit tx: Tx, new: NewTicket) -> Changed {
+  id = row.required(tx.execute_one<Int>("""
+    insert into {access.tickets_to_add(mechanic)} (email, bike, problem)
+    values ({address.normalize(new.email)}, {new.bike}, {new.problem}) returning id
+    """))
+
+  Changed { note: (), reply: id }
+}
+
+data NewLine is Json {
+  kind: LineKind,
+  description: Description,
+  quantity: Quantity = 1,
+  unit_cents: Price,
+}
+
+fn NewLine.line(self) -> Line {
+  Line { kind: @kind, description: @description, quantity: @quantity, unit_cents: @unit_cents }
+}
+
+fn add_line(mechanic: Mechanic, edit tx: Tx, id: Int, new: NewLine) -> Changed {
+  changes.by_mechanic(edit tx, mechanic, id, :add_line(new.line()))
+}
+
+fn replace_line(mechanic: Mechanic, edit tx: Tx, id: Int, line_id: Int, new: NewLine) -> Changed {
+  changes.by_mechanic(edit tx, mechanic, id, :replace_line(line_id, new.line()))
+}
+
+fn remove_line(mechanic: Mechanic, edit tx: Tx, id: Int, line_id: Int) -> Changed {
+  changes.by_mechanic(edit tx, mechanic, id, :remove_line(line_id))
+}
