@@ -19,15 +19,15 @@ pub type Mechanic = Staff<Text>
 
 pub type CustomerOrMechanic = MaybeStaff<Text>
 
-// Someone who has confirmed that `email` is theirs. A mechanic isn't one.
-pub check Customer { pub readonly email: Text }
+// Someone who has confirmed that an address is theirs, which is `owner.id`. A mechanic isn't one.
+pub check Customer { pub readonly owner: auth.Owner }
 
 pub Customer is verbs.Caller<Text> {
   checks = ["customer"]
 
   fn admit(take by: SignedIn<Text>, _given: (), edit _tx: verbs.NoDatabase) -> Customer {
     if by.role != Int(Role.customer) { fail error.forbidden("Only a customer can do that.") }
-    Customer { email: by.id }
+    Customer { owner: by.owner() }
   }
 }
 
@@ -67,6 +67,14 @@ Lines is tables.OfParent {
   parent_column = "ticket_id"
 }
 
+pub type Approvals {}
+
+Approvals is tables.OfParent {
+  Parent = Tickets
+  name = "approval"
+  parent_column = "ticket_id"
+}
+
 pub fn tickets_to_add(mechanic: Mechanic) -> sql.Writable<Tickets, sql.Everyone> {
   Tickets.whole().for_staff(mechanic)
 }
@@ -76,12 +84,14 @@ pub type Visible { pub readonly tickets: sql.Rows<Tickets>, parents: sql.Parents
 
 pub fn Visible.lines(self) -> sql.Rows<Lines> { Lines.under(@parents).readable() }
 
+pub fn Visible.approvals(self) -> sql.Rows<Approvals> { Approvals.under(@parents).readable() }
+
 pub fn visible_to_mechanic(mechanic: Mechanic) -> Visible {
   all = Tickets.whole().for_staff(mechanic)
   Visible { tickets: all.read_only(), parents: all.as_parents() }
 }
 
-fn visible_to_owner(owner: auth.Owner) -> Visible {
+pub fn visible_to_owner(owner: auth.Owner) -> Visible {
   Visible { tickets: Tickets.readable(owner), parents: Tickets.as_parents(owner) }
 }
 

@@ -3,24 +3,37 @@ import error
 import server/db { Tx }
 import server/db_group
 import server/http
-import ./access { Mechanic }
-import ./repair { Action, Refusal, Repair }
+import ./access { Customer, Mechanic }
+import ./repair { Action, Answer, Decision, Refusal, Repair, Work }
 
 fn tables(edit stored: Repair, edit group: db_group.Tables) {
   group.required_row("ticket (id)", edit stored.ticket)
   group.rows("ticket_line (ticket_id, id)", edit stored.lines)
+  group.rows("approval (ticket_id, number)", edit stored.approvals)
 }
 
 // The id of the ticket that a route has changed, which is all that's kept for a repeated request.
 pub type Changed = http.Noted<db.NoNote, Int>
 
-pub fn by_mechanic(edit tx: Tx, _: Mechanic, id: Int, action: Action) -> Changed {
-  apply(edit tx, id, action)
+pub fn by_mechanic(edit tx: Tx, _: Mechanic, id: Int, work: Work) -> Changed {
+  apply(edit tx, id, :work(work))
+  Changed { note: (), reply: id }
+}
+
+pub fn by_customer(
+  edit tx: Tx,
+  customer: Customer,
+  id: Int,
+  decision: Decision,
+  shown_cents: Int,
+) -> Changed {
+  apply(edit tx, id, :answer(Answer { email: customer.owner.id, decision, shown_cents }))
   Changed { note: (), reply: id }
 }
 
 // Locks the ticket, and saves all that the action changes, or nothing if it's refused.
 fn apply(edit tx: Tx, id: Int, action: Action) {
+  now = Clock.now()
   _ = db_group.update(
     edit tx,
     db_group.key(["{id}"]),
@@ -28,15 +41,18 @@ fn apply(edit tx: Tx, id: Int, action: Action) {
     tables,
     Repair.is_valid,
     stored => {
-      stored.apply(action) catch refusal { fail explain(refusal) }
+      stored.apply(action, now) catch refusal { fail explain(refusal) }
     },
   )
 }
 
 fn explain(refusal: Refusal) -> error.Error {
   match refusal {
-    :no_such_line => error.not_found()
-    :too_many_lines => error.conflict("The ticket is full.", code: "{refusal}")
-    :estimate_too_large => error.conflict("The estimate would be too large.", code: "{refusal}")
+    :no_such_line | :not_their_ticket => error.not_found()
+    :wrong_status(status) => error.conflict("The ticket is {status}.", code: "wrong_status")
+    :total_changed => error.conflict("That isn't the ticket's total now.", code: "total_changed")
+    :too_many_lines => error.conflict("The ticket is full.", code: "too_many_lines")
+    :estimate_too_large =>
+      error.conflict("The estimate would be too large.", code: "estimate_too_large")
   }
 }

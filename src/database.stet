@@ -45,5 +45,19 @@ pub Migrations is db.Schema {
           primary key (ticket_id, id))
         """,
     ),
+    db.step(
+      "create_approval",
+      """
+        alter table ticket add status text not null default 'draft', add approved_cents bigint;
+        create index ticket_by_status on ticket (status, id);
+        create table approval (
+          ticket_id bigint not null references ticket,
+          number bigint not null,
+          email text not null,
+          total_cents bigint not null,
+          approved_at timestamptz not null,
+          primary key (ticket_id, number))
+        """,
+    ),
   ]
 }

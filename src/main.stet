@@ -10,6 +10,7 @@ import server/http
 import server/session
 import server/session_sql
 import ./access { Role }
+import ./answers
 import ./confirming
 import ./database
 import ./outbox { Outbox }
@@ -22,6 +23,7 @@ fn add_routes(edit router: http.Router<Text>, mailer: Outbox) {
   confirming.add_routes(edit router)
   tickets.add_routes(edit router)
   workshop.add_routes(edit router)
+  answers.add_routes(edit router)
   router.background(() => confirming.mail_codes(mailer))
   router.health("/healthz", () => true)
 }

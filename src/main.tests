@@ -79,6 +79,28 @@ fn add_part(id: Int, cents: Int) -> Reply {
   mechanic().post("/tickets/{id}/lines", line("part", cents))
 }
 
+fn tell(id: Int, work: Str) -> Reply { mechanic().post("/tickets/{id}/{work}", "") }
+
+fn answer(client: TestClient, id: Int, decision: Str, total_cents: Int) -> Reply {
+  client.post("/tickets/{id}/{decision}", json.object().put("total_cents", total_cents).finish())
+}
+
+fn ticket(id: Int) -> Reply { mechanic().get("/tickets/{id}") }
+
+fn quoted(name: Str, cents: Int) -> Int {
+  id = take_in(name)
+  expect add_part(id, cents).status() == 201 and tell(id, "quote").text_at("status") == "quoted"
+  id
+}
+
+// Returns a ticket that Ann has approved at $100, and Ann.
+fn in_progress() -> (Int, TestClient) {
+  (id, ann) = (quoted("ann", 10_000), confirmed("ann"))
+  expect answer(ann, id, "approve", 10_000).text_at("status") == "approved"
+  expect tell(id, "start").text_at("status") == "in_progress"
+  (id, ann)
+}
+
 // ## Taking in a bike
 
 test "only a mechanic takes in a bike, and only for a real address" {
@@ -178,5 +200,87 @@ test "lines that are added at the same time all count" {
     statuses = simulate(only: [], () => tasks.map_index(3, i => add_part(id, 100 + i).status()))
     expect statuses == [201, 201, 201]
     expect mechanic().get("/tickets/{id}").int_at("estimate_cents") == 303
+  })
+}
+
+// ## Approving
+
+test "a dearer part stops the work until the customer approves the new total" {
+  with_server(() => {
+    (id, ann) = in_progress()
+    path = "/tickets/{id}/lines/{ticket(id).int_at("lines.0.id")}"
+    expect mechanic().put(path, line("part", 11_000)).text_at("status") == "in_progress"
+    expect mechanic().put(path, line("part", 11_001)).text_at("status") == "paused"
+    expect tell(id, "start").status() == 409 and tell(id, "finish").status() == 409
+    expect mechanic().get("/tickets?status=paused").int_at("items.0.id") == id
+    expect mechanic().get("/tickets?status=in_progress").int_at("items.size") == 0
+
+    approved = answer(ann, id, "approve", 11_001)
+    expect approved.int_at("approved_cents") == 11_001
+    expect approved.int_at("approvals.0.total_cents") == 10_000
+    expect approved.int_at("approvals.1.total_cents") == 11_001
+    expect approved.text_at("approvals.1.email") == "ann@example.com"
+    expect tell(id, "start").status() == 200 and tell(id, "finish").text_at("status") == "finished"
+    expect add_part(id, 1).status() == 409
+  })
+}
+
+test "only the ticket's confirmed address answers, and only for the total as it is now" {
+  with_server(() => {
+    (id, ann, bo) = (quoted("ann", 10_000), confirmed("ann"), confirmed("bo"))
+    _ = add_part(id, 500)
+    for decision in ["approve", "decline"] {
+      expect answer(anonymous(), id, decision, 10_500).status() == 401
+      expect answer(mechanic(), id, decision, 10_500).status() == 403
+      expect answer(ann, id, decision, 10_000).text_at("code") == "total_changed"
+
+      // To a stranger, the ticket looks like one that doesn't exist.
+      missing = answer(bo, 999, decision, 10_500)
+      for total in [10_500, 1] {
+        refused = answer(bo, id, decision, total)
+        expect refused.status() == 404 and refused.body == missing.body
+      }
+    }
+
+    expect ticket(id).text_at("status") == "quoted" and ticket(id).int_at("approvals.size") == 0
+  })
+}
+
+test "a decline or a cancellation closes the ticket" {
+  with_server(() => {
+    (declined, ann) = in_progress()
+    _ = add_part(declined, 5_000)
+    expect answer(ann, declined, "decline", 15_000).text_at("status") == "declined"
+    canceled = quoted("ann", 15_000)
+    expect tell(canceled, "cancel").text_at("status") == "canceled"
+
+    for id in [declined, canceled] {
+      expect answer(ann, id, "approve", 15_000).text_at("code") == "wrong_status"
+      expect tell(id, "start").status() == 409 and add_part(id, 1).status() == 409
+    }
+  })
+}
+
+test "an approval that races a price rise and a start never lets dearer work begin" {
+  with_server(() => {
+    (id, ann) = (quoted("ann", 10_000), confirmed("ann"))
+    (approval, rise, _) = simulate(
+      only: [],
+      () => tasks.all(
+        () => answer(ann, id, "approve", 10_000).status(),
+        () => add_part(id, 5_000).status(),
+        () => tell(id, "start").status(),
+      ),
+    )
+
+    now = ticket(id)
+    expect rise == 201 and now.int_at("estimate_cents") == 15_000
+    if approval == 200 {
+      expect now.text_at("status") == "paused" and now.int_at("approvals.0.total_cents") == 10_000
+    } else {
+      expect approval == 409
+        and now.text_at("status") == "quoted"
+        and now.int_at("approvals.size") == 0
+    }
   })
 }

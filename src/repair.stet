@@ -19,15 +19,62 @@ pub Line is Row
 
 pub fn Line.cents(self) -> Int { @quantity * @unit_cents }
 
-pub data Ticket { estimate_cents: Total = 0 }
+pub table Status | awaits_answer: Bool | is_authorized: Bool | is_closed: Bool {
+  draft          | false               | false               | false
+  quoted         | true                | false               | false
+  approved       | false               | true                | false
+  in_progress    | false               | true                | false
+  paused         | true                | false               | false
+  finished       | false               | true                | true
+  declined       | false               | false               | true
+  canceled       | false               | false               | true
+}
+
+pub Status is Json, Row
+
+pub data Ticket {
+  email: Text = "",
+  status: Status = :draft,
+  estimate_cents: Total = 0,
+  approved_cents: Total? = none,
+}
+
 pub Ticket is Row
 
-// A ticket with all that belongs to it. The lines are keyed by their ids.
-pub data Repair { ticket: Ticket = Ticket {}, lines: Map<Int, Line> = Map() }
+pub data Approval { email: Text, total_cents: Total, approved_at: Moment }
+pub Approval is Json, Row
 
-pub type Action = add_line(Line) | replace_line(id: Int, line: Line) | remove_line(id: Int)
+// A ticket with all that belongs to it. Lines are keyed by id, and approvals are numbered from 1.
+pub data Repair {
+  ticket: Ticket = Ticket {},
+  lines: Map<Int, Line> = Map(),
+  approvals: Map<Int, Approval> = Map(),
+}
 
-pub type Refusal = no_such_line | too_many_lines | estimate_too_large
+// What a mechanic can do.
+pub type Work =
+  | add_line(Line)
+  | replace_line(id: Int, line: Line)
+  | remove_line(id: Int)
+  | quote
+  | start
+  | finish
+  | cancel
+
+pub type Decision = approve | decline
+
+// `email` is the caller's confirmed address, and `shown_cents` is the total that they saw.
+pub data Answer { email: Text, decision: Decision, shown_cents: Int }
+
+pub type Action = work(Work) | answer(Answer)
+
+pub type Refusal =
+  | no_such_line
+  | too_many_lines
+  | estimate_too_large
+  | wrong_status(Status)
+  | not_their_ticket
+  | total_changed
 
 // ## What's true of every ticket
 
@@ -35,15 +82,100 @@ fn Repair.adds_up(self) -> Bool {
   @ticket.estimate_cents == maps.sum(@lines, line => line.quantity * line.unit_cents)
 }
 
-pub fn Repair.is_valid(self) -> Bool { @adds_up() }
+fn Repair.last_approved_cents(self) -> Total? { @approvals.get(@approvals.size)?.total_cents }
+
+fn Repair.has_orderly_approvals(self) -> Bool {
+  @approvals.all(
+    (number, approval) => 1 <= number <= @approvals.size and approval.email == @ticket.email
+  ) and @ticket.approved_cents == @last_approved_cents()
+}
+
+fn Ticket.is_within_approval(self) -> Bool {
+  @approved_cents is some(approved) and 10 * @estimate_cents <= 11 * approved
+}
+
+pub fn Repair.is_valid(self) -> Bool {
+  @adds_up()
+    and @has_orderly_approvals()
+    and (not @ticket.status.is_authorized or @ticket.is_within_approval())
+}
 
 // ## Changing a ticket
 
 // A refused action may leave the repair half changed, so the caller has to discard it.
-pub fn Repair.apply(edit self, action: Action) {
-  claim if succeeds and (old self).is_valid() { @is_valid() }
+pub fn Repair.apply(edit self, action: Action, now: Moment) {
+  spec was = old self
+  spec is_done = succeeds and was.is_valid()
+
+  claim if is_done { @is_valid() and @ticket.email == was.ticket.email }
+
+  // No bike is worked on, or handed back, at over 110 percent of the last total that its owner
+  // approved. This goes by the lines and the approvals, and not by the ticket's own totals.
+  claim if is_done and @ticket.status is :in_progress | :finished {
+    @approvals.get(@approvals.size) is some(last)
+      and last.email == @ticket.email
+      and 10 * maps.sum(@lines, line => line.quantity * line.unit_cents) <= 11 * last.total_cents
+  }
+
+  // Work on an approved ticket pauses it just when the estimate goes over that limit.
+  claim if is_done
+      and was.ticket.status is :approved | :in_progress
+      and was.ticket.approved_cents is some(approved) {
+    (@ticket.status is :paused) == (10 * @ticket.estimate_cents > 11 * approved)
+  }
+
+  // Only an answer or a cancellation ends the wait for an answer.
+  claim if is_done
+      and was.ticket.status is :quoted | :paused
+      and action is not :answer(_) | :work(:cancel) {
+    @ticket.status == was.ticket.status
+  }
+
+  // An answer is taken just when one is awaited, from the ticket's address, for its exact estimate.
+  claim if action is :answer(answer) {
+    succeeds
+      == (was.ticket.status is :quoted | :paused
+        and answer.email == was.ticket.email
+        and answer.shown_cents == was.ticket.estimate_cents)
+  }
+
+  // An approval records the total that was shown, and nothing else adds one.
+  claim if is_done {
+    if action is :answer(answer) and answer.decision is :approve {
+      @ticket.status is :approved
+        and @ticket.estimate_cents == answer.shown_cents
+        and @approvals.size == was.approvals.size + 1
+        and @approvals.get(@approvals.size) is some(added)
+        and added.total_cents == answer.shown_cents
+    } else {
+      @approvals.size == was.approvals.size
+    }
+  }
+
+  // No approval is ever changed or removed.
+  claim every number: Int {
+    if is_done and was.approvals.get(number) is some(approval) {
+      @approvals.get(number) == some(approval)
+    }
+  }
+
+  // Only an answer declines a ticket, and a closed ticket takes no more changes.
+  claim if is_done {
+    (@ticket.status is :declined) == (action is :answer(answer) and answer.decision is :decline)
+  }
+
+  claim if was.ticket.status is :finished | :declined | :canceled { fails }
 
   match action {
+    :work(work) => @do_work(work)
+    :answer(answer) => @take_answer(answer, now)
+  }
+}
+
+fn Repair.do_work(edit self, work: Work) {
+  if @ticket.status.is_closed { fail Refusal.wrong_status(@ticket.status) }
+
+  match work {
     :add_line(line) => {
       if @lines.size >= max_lines { fail Refusal.too_many_lines }
       maps.add(edit @lines, line)
@@ -58,10 +190,42 @@ pub fn Repair.apply(edit self, action: Action) {
       _ = @lines.swap_remove(id) else fail Refusal.no_such_line
       @reprice()
     }
+    :quote => @ticket.advance(from: :draft, to: :quoted)
+    :start => @ticket.advance(from: :approved, to: :in_progress)
+    :finish => @ticket.advance(from: :in_progress, to: :finished)
+    :cancel => @ticket.status = :canceled
+  }
+}
+
+fn Ticket.advance(edit self, from: Status, to: Status) {
+  if @status != from { fail Refusal.wrong_status(@status) }
+  @status = to
+}
+
+fn Repair.take_answer(edit self, answer: Answer, now: Moment) {
+  // This comes first, so that a stranger learns nothing from the other refusals.
+  if answer.email != @ticket.email { fail Refusal.not_their_ticket }
+  if not @ticket.status.awaits_answer { fail Refusal.wrong_status(@ticket.status) }
+  total_cents = @ticket.estimate_cents
+  if answer.shown_cents != total_cents { fail Refusal.total_changed }
+
+  match answer.decision {
+    :approve => {
+      @approvals[@approvals.size + 1] = Approval {
+        email: answer.email,
+        total_cents,
+        approved_at: now,
+      }
+
+      @ticket.approved_cents = total_cents
+      @ticket.status = :approved
+    }
+    :decline => @ticket.status = :declined
   }
 }
 
 fn Repair.reprice(edit self) {
   sum = maps.sum(@lines, line => line.cents())
   @ticket.estimate_cents = Total.of(sum) else fail Refusal.estimate_too_large
+  if @ticket.status.is_authorized and not @ticket.is_within_approval() { @ticket.status = :paused }
 }

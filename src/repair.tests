@@ -2,29 +2,76 @@ fn part(unit_cents: Price, quantity: Quantity = 1) -> Line {
   Line { kind: :part, description: "Chain", quantity, unit_cents }
 }
 
+fn Repair.work(edit self, work: Work) { @apply(:work(work), Moment.epoch()) }
+
+fn Repair.answer(edit self, decision: Decision, shown_cents: Int, email: Str = "ann@example.com") {
+  @apply(:answer(Answer { email, decision, shown_cents }), Moment.epoch())
+}
+
+fn quoted_at(cents: Price) -> Repair {
+  var repair = Repair { ticket: Ticket { email: "ann@example.com" } }
+  repair.work(:add_line(part(cents)))
+  repair.work(:quote)
+  repair
+}
+
+fn started_at(cents: Price) -> Repair {
+  var repair = quoted_at(cents)
+  repair.answer(:approve, cents)
+  repair.work(:start)
+  repair
+}
+
 test "the estimate follows each change to the lines" {
   var repair = Repair {}
-  repair.apply(:add_line(part(250, quantity: 2)))
-  repair.apply(:add_line(part(1)))
+  repair.work(:add_line(part(250, quantity: 2)))
+  repair.work(:add_line(part(1)))
   expect repair.ticket.estimate_cents == 501
 
   ids = repair.lines.keys()
-  repair.apply(:replace_line(ids[0], part(700)))
+  repair.work(:replace_line(ids[0], part(700)))
   expect repair.ticket.estimate_cents == 701
-  repair.apply(:remove_line(ids[1]))
+  repair.work(:remove_line(ids[1]))
   expect repair.ticket.estimate_cents == 700
-  expect repair.apply(:remove_line(ids[1])) fails :no_such_line
-  expect repair.apply(:replace_line(ids[1], part(1))) fails :no_such_line
+  expect repair.work(:remove_line(ids[1])) fails :no_such_line
+  expect repair.work(:replace_line(ids[1], part(1))) fails :no_such_line
 }
 
 test "a ticket has room for 200 lines" {
   var repair = Repair {}
-  for _ in 0..200 { repair.apply(:add_line(part(1))) }
-  expect repair.apply(:add_line(part(1))) fails :too_many_lines
+  for _ in 0..200 { repair.work(:add_line(part(1))) }
+  expect repair.work(:add_line(part(1))) fails :too_many_lines
 }
 
 test "an estimate that's out of range is refused" {
   var repair = Repair {}
-  repair.apply(:add_line(part(100_000_000, quantity: 10_000)))
-  expect repair.apply(:add_line(part(1))) fails :estimate_too_large
+  repair.work(:add_line(part(100_000_000, quantity: 10_000)))
+  expect repair.work(:add_line(part(1))) fails :estimate_too_large
+}
+
+test "work goes on at 110 percent, and stops a cent above it" {
+  (approved, most) = each((10_000, 11_000), (999, 1_098), (10, 11), (9, 9), (0, 0))
+  var repair = started_at(approved)
+  repair.work(:add_line(part(most - approved)))
+  expect repair.ticket.status == :in_progress
+  repair.work(:add_line(part(1)))
+  expect repair.ticket.status == :paused
+  expect repair.work(each(:start, :finish, :quote)) fails :wrong_status(:paused)
+}
+
+test "no work starts before the first approval, even if it's free" {
+  var repair = quoted_at(0)
+  expect repair.work(:start) fails :wrong_status(:quoted)
+}
+
+test "a pause outlasts a fall in price, and the limit then follows the lower approval" {
+  var repair = started_at(1_000)
+  id = repair.lines.keys()[0]
+  repair.work(:replace_line(id, part(2_000)))
+  repair.work(:replace_line(id, part(500)))
+  expect repair.ticket.status == :paused
+
+  repair.answer(:approve, 500)
+  repair.work(:replace_line(id, part(551)))
+  expect repair.ticket.status == :paused
 }

@@ -5,6 +5,7 @@ import server/http
 import server/owned
 import server/verbs { Verbs }
 import ./access { CustomerOrMechanic }
+import ./repair { Status }
 import ./views { Summary, TicketView }
 
 pub fn add_routes(edit router: http.Router<Text>) {
@@ -12,8 +13,12 @@ pub fn add_routes(edit router: http.Router<Text>) {
   router.query("GET /tickets/:id", show)
 }
 
-fn list(user: CustomerOrMechanic, paging: owned.Wanted<100>) -> Page<Summary> {
-  db.page<Summary>(access.visible_to(user).tickets, "id desc", paging.page())
+data Filter is http.Query { status: Status? = none }
+
+fn list(user: CustomerOrMechanic, filter: Filter, paging: owned.Wanted<100>) -> Page<Summary> {
+  var rows = copy access.visible_to(user).tickets
+  if filter.status is some(status) { rows = rows.where("status = {status}") }
+  db.page<Summary>(rows, "id desc", paging.page())
 }
 
 fn show(user: CustomerOrMechanic, edit tx: Tx, id: Int) -> TicketView {

@@ -4,10 +4,20 @@ import json { Json }
 import sql { Row }
 import server/db { Tx }
 import ./access { Visible }
-import ./repair { LineKind }
+import ./repair { Approval, LineKind, Status }
 
-pub data Summary { id: Int, email: Text, bike: Text, estimate_cents: Int, taken_in_at: Moment }
-pub Summary is Json, Row
+pub data Summary {
+  id: Int,
+  email: Text,
+  bike: Text,
+  status: Status,
+  estimate_cents: Int,
+  approved_cents: Int?,
+  taken_in_at: Moment,
+}
+
+pub Summary is Json { writes_null = true }
+pub Summary is Row
 
 pub data LineView {
   id: Int,
@@ -20,7 +30,13 @@ pub data LineView {
 
 pub LineView is Json, Row
 
-pub data TicketView { summary: format.Flat<Summary>, problem: Text, lines: List<LineView> }
+pub data TicketView {
+  summary: format.Flat<Summary>,
+  problem: Text,
+  lines: List<LineView>,
+  approvals: List<Approval>,
+}
+
 pub TicketView is Json
 
 data TicketRow is Row { summary: Summary, problem: Text }
@@ -32,5 +48,7 @@ pub fn find(edit tx: Tx, visible: Visible, id: Int) -> TicketView? {
     where ticket_id = {id} order by id
     """)
 
-  TicketView { summary: format.Flat(ticket.summary), problem: ticket.problem, lines }
+  approvals =
+    tx.all<Approval>("select * from {visible.approvals()} where ticket_id = {id} order by number")
+  TicketView { summary: format.Flat(ticket.summary), problem: ticket.problem, lines, approvals }
 }

@@ -15,6 +15,10 @@ pub fn add_routes(edit router: http.Router<Text>) {
   router.change_then("POST /tickets/:id/lines", add_line, show_created)
   router.change_then("PUT /tickets/:id/lines/:line_id", replace_line, show)
   router.change_then("DELETE /tickets/:id/lines/:line_id", remove_line, show)
+  router.change_then("POST /tickets/:id/quote", quote, show)
+  router.change_then("POST /tickets/:id/start", start, show)
+  router.change_then("POST /tickets/:id/finish", finish, show)
+  router.change_then("POST /tickets/:id/cancel", cancel, show)
 }
 
 fn show(mechanic: Mechanic, edit tx: Tx, id: Int) -> TicketView? {
@@ -60,4 +64,20 @@ fn replace_line(mechanic: Mechanic, edit tx: Tx, id: Int, line_id: Int, new: New
 
 fn remove_line(mechanic: Mechanic, edit tx: Tx, id: Int, line_id: Int) -> Changed {
   changes.by_mechanic(edit tx, mechanic, id, :remove_line(line_id))
+}
+
+fn quote(mechanic: Mechanic, edit tx: Tx, id: Int) -> Changed {
+  changes.by_mechanic(edit tx, mechanic, id, :quote)
+}
+
+fn start(mechanic: Mechanic, edit tx: Tx, id: Int) -> Changed {
+  changes.by_mechanic(edit tx, mechanic, id, :start)
+}
+
+fn finish(mechanic: Mechanic, edit tx: Tx, id: Int) -> Changed {
+  changes.by_mechanic(edit tx, mechanic, id, :finish)
+}
+
+fn cancel(mechanic: Mechanic, edit tx: Tx, id: Int) -> Changed {
+  changes.by_mechanic(edit tx, mechanic, id, :cancel)
 }
