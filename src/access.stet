@@ -86,10 +86,16 @@ pub fn Visible.lines(self) -> sql.Rows<Lines> { Lines.under(@parents).readable()
 
 pub fn Visible.approvals(self) -> sql.Rows<Approvals> { Approvals.under(@parents).readable() }
 
-pub fn visible_to_mechanic(mechanic: Mechanic) -> Visible {
-  all = Tickets.whole().for_staff(mechanic)
+fn everything(all: sql.Writable<Tickets, sql.Everyone>) -> Visible {
   Visible { tickets: all.read_only(), parents: all.as_parents() }
 }
+
+pub fn visible_to_mechanic(mechanic: Mechanic) -> Visible {
+  everything(Tickets.whole().for_staff(mechanic))
+}
+
+// This has no caller, so package.stet keeps it to notices.stet.
+pub fn visible_to_notices() -> Visible { everything(Tickets.whole().shared()) }
 
 pub fn visible_to_owner(owner: auth.Owner) -> Visible {
   Visible { tickets: Tickets.readable(owner), parents: Tickets.as_parents(owner) }

@@ -4,6 +4,7 @@ import server/db { Tx }
 import server/db_group
 import server/http
 import ./access { Customer, Mechanic }
+import ./notices
 import ./repair { Action, Answer, Decision, Refusal, Repair, Work }
 
 fn tables(edit stored: Repair, edit group: db_group.Tables) {
@@ -34,7 +35,7 @@ pub fn by_customer(
 // Locks the ticket, and saves all that the action changes, or nothing if it's refused.
 fn apply(edit tx: Tx, id: Int, action: Action) {
   now = Clock.now()
-  _ = db_group.update(
+  (should_mail, saved) = db_group.update(
     edit tx,
     db_group.key(["{id}"]),
     Repair {},
@@ -44,6 +45,8 @@ fn apply(edit tx: Tx, id: Int, action: Action) {
       stored.apply(action, now) catch refusal { fail explain(refusal) }
     },
   )
+
+  if should_mail { notices.queue(edit tx, id, saved.ticket.estimate_cents) }
 }
 
 fn explain(refusal: Refusal) -> error.Error {

@@ -13,18 +13,20 @@ import ./access { Role }
 import ./answers
 import ./confirming
 import ./database
+import ./notices
 import ./outbox { Outbox }
 import ./tickets
 import ./workshop
 
-fn add_routes(edit router: http.Router<Text>, mailer: Outbox) {
-  from mailer
+fn add_routes(edit router: http.Router<Text>, mailer: Outbox, shop_url: Str) {
+  from mailer, shop_url
 
   confirming.add_routes(edit router)
   tickets.add_routes(edit router)
   workshop.add_routes(edit router)
   answers.add_routes(edit router)
   router.background(() => confirming.mail_codes(mailer))
+  router.background(() => notices.deliver(mailer, shop_url))
   router.health("/healthz", () => true)
 }
 
@@ -33,6 +35,7 @@ fn main() {
   host = settings.host("HOST") else "127.0.0.1"
   port = settings.port("PORT") else 8080
   mechanics = config.tokens_from_env("MECHANIC_TOKENS")
+  shop_url = settings.url("SHOP_URL") else fail settings.invalid("SHOP_URL", "is required")
   http_config = http.Config { max_body: 65_536, staff_role: Int(Role.mechanic) }
 
   // Check the settings first, since a migration can't be undone.
@@ -52,7 +55,7 @@ fn main() {
         http_config,
         request => access.sign_in(request, mechanics),
         http.json_errors,
-        router => add_routes(edit router, mailer),
+        router => add_routes(edit router, mailer, Str(shop_url)),
       )
     }
   })

@@ -5,8 +5,8 @@ import keys { FakeKeys }
 import tasks
 import server/db { Schema }
 import server/scenarios {
-  Reply, TestClient, anonymous, as_user, becomes_true, checkpoint, day, mail_relay_address,
-  move_clock,
+  Reply, TestClient, anonymous, as_user, becomes_true, checkpoint, consistently, day, kill,
+  mail_relay_address, move_clock, set_peer, start, wait,
 }
 import server/test_db
 import ./address
@@ -25,6 +25,7 @@ fn with_server(scene: fn()) {
     settings: [
       "MECHANIC_TOKENS=max:{mechanic_token}",
       "SMTP={mail_relay_address("smtp")}",
+      "SHOP_URL=https://shop.example.com/repairs",
       "MAIL_FROM=shop@example.com",
     ],
     scene,
@@ -282,5 +283,78 @@ test "an approval that races a price rise and a start never lets dearer work beg
         and now.text_at("status") == "quoted"
         and now.int_at("approvals.size") == 0
     }
+  })
+}
+
+// ## Mail
+
+fn notices_since(since: scenarios.Checkpoint) -> List<scenarios.OutgoingCall> {
+  since.outgoing_calls("MAIL ann@example.com")
+    .filter(mail => mail.header("subject").starts_with("Please approve"))
+}
+
+fn has_notice(since: scenarios.Checkpoint, words: Str) -> Bool {
+  notices_since(since).any(mail => mail.body.contains(words))
+}
+
+test "the customer is mailed the quote, a pause and a new total, and not a small rise" {
+  with_server(() => {
+    since = checkpoint()
+    (id, _) = in_progress()
+    expect becomes_true(20s, () => has_notice(since, "Our estimate for your bike is 100.00."))
+    _ = add_part(id, 1_000)
+    expect consistently(5s, () => notices_since(since).size == 1)
+
+    _ = add_part(id, 1)
+    expect becomes_true(
+      20s,
+      () => has_notice(since, "You last approved 100.00, and the estimate is now 110.01."),
+    )
+    expect has_notice(since, "- A new chain: 1 x 10.00 = 10.00")
+    expect has_notice(since, "https://shop.example.com/repairs")
+
+    _ = add_part(id, 99)
+    expect becomes_true(20s, () => has_notice(since, "the estimate is now 111.00."))
+    expect since.outgoing_calls("MAIL").size == 4  // Those three, and her code.
+  })
+}
+
+test "after an outage and a crash, only the total that awaits an answer is mailed" {
+  with_server(() => {
+    (id, _) = in_progress()
+    set_peer("smtp", :down)
+    _ = add_part(id, 5_000)
+    _ = add_part(id, 1_000)
+    _ = tell(quoted("ann", 700), "cancel")
+    wait(5s)
+    kill()
+
+    set_peer("smtp", :ok)
+    since = checkpoint()
+    start([])
+    expect becomes_true(2m, () => has_notice(since, "the estimate is now 160.00."))
+    expect consistently(1m, () => notices_since(since).size == 1)
+  })
+}
+
+test "whatever fails, a retried price rise counts once, pauses the ticket and is mailed" {
+  set_time_limit(5m)
+  with_server(() => {
+    (id, _) = in_progress()
+    retrying = mechanic().with_header("idempotency-key", "rise")
+    since = checkpoint()
+    simulate(() => {
+      _ = retrying.post("/tickets/{id}/lines", line("part", 5_000))
+      wait(1s)
+    })
+
+    // It's all there or none of it is.
+    seen = ticket(id)
+    state = (seen.text_at("status"), seen.int_at("estimate_cents"), seen.int_at("lines.size"))
+    expect state == ("in_progress", 10_000, 1) or state == ("paused", 15_000, 2)
+
+    retried = retrying.post("/tickets/{id}/lines", line("part", 5_000))
+    expect retried.text_at("status") == "paused" and retried.int_at("estimate_cents") == 15_000
+    expect becomes_true(30m, () => has_notice(since, "the estimate is now 150.00."))
   })
 }

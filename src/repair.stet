@@ -102,8 +102,9 @@ pub fn Repair.is_valid(self) -> Bool {
 
 // ## Changing a ticket
 
+// Returns whether the customer has to be mailed the total.
 // A refused action may leave the repair half changed, so the caller has to discard it.
-pub fn Repair.apply(edit self, action: Action, now: Moment) {
+pub fn Repair.apply(edit self, action: Action, now: Moment) -> Bool {
   spec was = old self
   spec is_done = succeeds and was.is_valid()
 
@@ -166,10 +167,25 @@ pub fn Repair.apply(edit self, action: Action, now: Moment) {
 
   claim if was.ticket.status is :finished | :declined | :canceled { fails }
 
+  // The customer is asked just when there's a new question: a quote, a pause, or another total.
+  claim if succeeds {
+    result
+      == (@ticket.status is :quoted | :paused
+        and (@ticket.status != was.ticket.status
+          or @ticket.estimate_cents != was.ticket.estimate_cents))
+  }
+
+  asked_before = @ticket.total_to_answer()
   match action {
     :work(work) => @do_work(work)
     :answer(answer) => @take_answer(answer, now)
   }
+
+  @ticket.status.awaits_answer and @ticket.total_to_answer() != asked_before
+}
+
+fn Ticket.total_to_answer(self) -> Total? {
+  if @status.awaits_answer { @estimate_cents } else { none }
 }
 
 fn Repair.do_work(edit self, work: Work) {

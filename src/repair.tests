@@ -2,10 +2,10 @@ fn part(unit_cents: Price, quantity: Quantity = 1) -> Line {
   Line { kind: :part, description: "Chain", quantity, unit_cents }
 }
 
-fn Repair.work(edit self, work: Work) { @apply(:work(work), Moment.epoch()) }
+fn Repair.work(edit self, work: Work) { _ = @apply(:work(work), Moment.epoch()) }
 
 fn Repair.answer(edit self, decision: Decision, shown_cents: Int, email: Str = "ann@example.com") {
-  @apply(:answer(Answer { email, decision, shown_cents }), Moment.epoch())
+  _ = @apply(:answer(Answer { email, decision, shown_cents }), Moment.epoch())
 }
 
 fn quoted_at(cents: Price) -> Repair {

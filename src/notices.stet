@@ -1,0 +1,79 @@
+// Mail that asks a customer to approve or decline a total.
+import error
+import json { Json }
+import smtp
+import server/db { Tx }
+import server/jobs
+import server/jobs_sql
+import ./access
+import ./outbox { Outbox }
+import ./views { TicketView }
+
+data Notice { ticket_id: Int, total_cents: Int }
+Notice is Json { is_saved = true }
+
+// Each job's owner is its ticket's id.
+data Notices {}
+
+Notices is jobs_sql.Queue<Text> {
+  name = "notices"
+  Value = Notice
+}
+
+// The job is saved with the change that calls for it, so neither is kept without the other.
+pub fn queue(edit tx: Tx, ticket_id: Int, total_cents: Int) {
+  Notices {}.add(edit tx, "{ticket_id}", Notice { ticket_id, total_cents })
+}
+
+pub fn deliver(mailer: Outbox, shop_url: Str) {
+  // A ticket can wait a long time for its customer, so a late mail is still of use.
+  options = jobs.Options { give_up: :after(720h), max_concurrent_per_owner: 1 }
+  Notices {}.run_calls(
+    :one_peer,
+    (_: Text, job: jobs.Job<Notice>) => send(mailer, shop_url, job),
+    options,
+  )
+}
+
+fn send(mailer: Outbox, shop_url: Str, job: jobs.Job<Notice>) {
+  view = error.found(
+    db.snapshot(tx => views.find(edit tx, access.visible_to_notices(), job.value.ticket_id))
+  )
+  ticket = view.summary.value
+
+  // Either it has been settled, or a later job has the new total.
+  if not ticket.status.awaits_answer or ticket.estimate_cents != job.value.total_cents { return }
+
+  to = smtp.Address.parse(ticket.email) else panic("an address is checked before it's stored")
+  subject = "Please approve {money(ticket.estimate_cents)} for bike repair {ticket.id}"
+  mailer.send(to, subject, wording(view, shop_url), key: job.idempotency_key)
+}
+
+fn wording(view: TicketView, shop_url: Str) -> Text {
+  ticket = view.summary.value
+  total = money(ticket.estimate_cents)
+  opening = if ticket.approved_cents is some(approved) {
+    "Work on your bike is paused. You last approved {money(approved)}, and the estimate is now {total}."
+  } else {
+    "Our estimate for your bike is {total}."
+  }
+
+  lines = view.lines.map(line => {
+    "- {line.description}: {line.quantity} x {money(line.unit_cents)} = {money(line.total_cents)}"
+  })
+
+  """
+    {opening}
+
+    Ticket {ticket.id}: {ticket.bike}
+    {lines.join("\n")}
+
+    We won't do any work until you approve that total. To approve or decline it, confirm this address at
+    {shop_url}
+    """
+}
+
+fn money(cents: Int) -> Text { "{(cents / 100).with_commas()}.{(cents % 100).zero_pad(2)}" }
+
+expect money(0) == "0.00"
+expect money(123_405) == "1,234.05"
