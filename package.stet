@@ -9,5 +9,6 @@ limits src/main.stet
   // One file says which rows a statement can reach. Plain SQL can reach any (stet doc POSTGRES).
   only src/access may use server/tables
   only src/notices may use src/access.visible_to_notices
+  only src/storage may use src/access.tickets_for_storage, src/changes.add_storage_day
   only src/confirming may use auth.any_sign_in_as
   only src/changes may use server/db_group, db.unchecked

@@ -6,6 +6,7 @@ import sql
 import server/auth
 import server/config
 import server/http { MaybeStaff, SignedIn, Staff }
+import server/owned
 import server/session
 import server/tables
 import server/verbs
@@ -78,6 +79,9 @@ Approvals is tables.OfParent {
 pub fn tickets_to_add(mechanic: Mechanic) -> sql.Writable<Tickets, sql.Everyone> {
   Tickets.whole().for_staff(mechanic)
 }
+
+// This gives no access by itself, but lets a job find the tickets that are due.
+pub fn tickets_for_storage() -> owned.Whole<Tickets, auth.MemberMarker> { Tickets.whole() }
 
 // The tickets that someone may read, with all that belongs to them.
 pub type Visible { pub readonly tickets: sql.Rows<Tickets>, parents: sql.Parents<Tickets> }

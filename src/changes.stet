@@ -32,6 +32,8 @@ pub fn by_customer(
   Changed { note: (), reply: id }
 }
 
+pub fn add_storage_day(edit tx: Tx, id: Int) { apply(edit tx, id, :add_storage_day) }
+
 // Locks the ticket, and saves all that the action changes, or nothing if it's refused.
 fn apply(edit tx: Tx, id: Int, action: Action) {
   now = Clock.now()
@@ -54,6 +56,10 @@ fn explain(refusal: Refusal) -> error.Error {
     :no_such_line | :not_their_ticket => error.not_found()
     :wrong_status(status) => error.conflict("The ticket is {status}.", code: "wrong_status")
     :total_changed => error.conflict("That isn't the ticket's total now.", code: "total_changed")
+    :waiting_for_parts => error.conflict("The parts haven't arrived.", code: "waiting_for_parts")
+    :storage_is_automatic =>
+      error.bad_request("Storage days are counted automatically.", code: "storage_is_automatic")
+    :storage_not_due => error.conflict("No storage day is due.", code: "storage_not_due")
     :too_many_lines => error.conflict("The ticket is full.", code: "too_many_lines")
     :estimate_too_large =>
       error.conflict("The estimate would be too large.", code: "estimate_too_large")

@@ -59,5 +59,16 @@ pub Migrations is db.Schema {
           primary key (ticket_id, number))
         """,
     ),
+    db.step(
+      "add_storage",
+      """
+        alter table ticket
+          add is_waiting_for_parts boolean not null default false,
+          add storage_cents_per_day bigint not null default 0,
+          add next_storage_at timestamptz;
+        create index ticket_by_storage_time on ticket (next_storage_at, id)
+          where next_storage_at is not null
+        """,
+    ),
   ]
 }

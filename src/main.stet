@@ -15,6 +15,7 @@ import ./confirming
 import ./database
 import ./notices
 import ./outbox { Outbox }
+import ./storage
 import ./tickets
 import ./workshop
 
@@ -27,6 +28,7 @@ fn add_routes(edit router: http.Router<Text>, mailer: Outbox, shop_url: Str) {
   answers.add_routes(edit router)
   router.background(() => confirming.mail_codes(mailer))
   router.background(() => notices.deliver(mailer, shop_url))
+  router.background(storage.run)
   router.health("/healthz", () => true)
 }
 
@@ -36,6 +38,7 @@ fn main() {
   port = settings.port("PORT") else 8080
   mechanics = config.tokens_from_env("MECHANIC_TOKENS")
   shop_url = settings.url("SHOP_URL") else fail settings.invalid("SHOP_URL", "is required")
+  tariff = storage.tariff_from_settings()
   http_config = http.Config { max_body: 65_536, staff_role: Int(Role.mechanic) }
 
   // Check the settings first, since a migration can't be undone.
@@ -48,7 +51,9 @@ fn main() {
 
   cores.each(config.core_count(port), _ => {
     mailer = outbox.from_settings()  // Each core needs its own relay.
-    with Db = opened, session.Sessions = session_sql.in_db() {
+    with Db = opened,
+        session.Sessions = session_sql.in_db(),
+        settings.Given = settings.give(tariff) {
       http.serve(
         host,
         port,

@@ -26,6 +26,7 @@ fn with_server(scene: fn()) {
       "MECHANIC_TOKENS=max:{mechanic_token}",
       "SMTP={mail_relay_address("smtp")}",
       "SHOP_URL=https://shop.example.com/repairs",
+      "STORAGE_CENTS_PER_DAY=400",
       "MAIL_FROM=shop@example.com",
     ],
     scene,
@@ -356,5 +357,61 @@ test "whatever fails, a retried price rise counts once, pauses the ticket and is
     retried = retrying.post("/tickets/{id}/lines", line("part", 5_000))
     expect retried.text_at("status") == "paused" and retried.int_at("estimate_cents") == 15_000
     expect becomes_true(30m, () => has_notice(since, "the estimate is now 150.00."))
+  })
+}
+
+// ## Waiting for parts
+
+// Moves the date, and gives the jobs time to catch up.
+fn pass(time: Duration) {
+  move_clock(time)
+  wait(10s)
+}
+
+test "storage days pause a ticket, stop while it's paused, and go on once it's approved" {
+  with_server(() => {
+    (id, ann) = in_progress()
+    waiting = tell(id, "wait-for-parts")
+    expect waiting.text_at("status") == "approved"
+      and waiting.json_at("is_waiting_for_parts") == "true"
+    expect tell(id, "start").text_at("code") == "waiting_for_parts"
+    pass(23h)
+    expect ticket(id).int_at("estimate_cents") == 10_000
+    pass(1h)
+    expect ticket(id).int_at("estimate_cents") == 10_400
+
+    // The server misses a week, and then stops counting at the day that goes over the limit.
+    kill()
+    since = checkpoint()
+    move_clock(day * 7)
+    start([])
+    expect becomes_true(1m, () => has_notice(since, "the estimate is now 112.00."))
+    expect has_notice(since, "- Storage days: 3 x 4.00 = 12.00")
+    pass(day * 3)
+    expect ticket(id).text_at("status") == "paused"
+    expect answer(ann, id, "approve", 11_200).text_at("status") == "approved"
+
+    pass(day)
+    expect tell(id, "receive-parts").int_at("estimate_cents") == 11_600
+    pass(day * 2)
+    started = tell(id, "start")
+    expect started.text_at("status") == "in_progress" and started.int_at("estimate_cents") == 11_600
+  })
+}
+
+test "a ticket keeps its storage price, and a mechanic can waive the days but not edit them" {
+  with_server(() => {
+    (id, _) = in_progress()
+    _ = tell(id, "wait-for-parts")
+    kill()
+    start(["STORAGE_CENTS_PER_DAY=900"])
+    expect ticket(take_in("bo")).int_at("storage_cents_per_day") == 900
+
+    pass(day)
+    expect ticket(id).text_at("lines.0.kind") == "storage"
+      and ticket(id).int_at("lines.0.total_cents") == 400
+    path = "/tickets/{id}/lines/{ticket(id).int_at("lines.0.id")}"
+    expect mechanic().put(path, line("part", 1)).text_at("code") == "storage_is_automatic"
+    expect mechanic().delete(path).int_at("estimate_cents") == 10_000
   })
 }

@@ -62,8 +62,14 @@ fn wording(view: TicketView, shop_url: Str) -> Text {
     "- {line.description}: {line.quantity} x {money(line.unit_cents)} = {money(line.total_cents)}"
   })
 
+  storage = if view.storage_cents_per_day > 0 {
+    " Once you approve, each day of waiting for parts adds {money(view.storage_cents_per_day)} for storage."
+  } else {
+    ""
+  }
+
   """
-    {opening}
+    {opening}{storage}
 
     Ticket {ticket.id}: {ticket.bike}
     {lines.join("\n")}

@@ -7,12 +7,17 @@ import sql { Row }
 // These are far beyond any real repair. They keep a ticket quick to load, and every amount exact in
 // any client's JSON.
 pub const max_lines = 200
+pub const max_price = 100_000_000
 pub type Total = Int where 0 <= it <= 1_000_000_000_000
-pub type Price = Int where 0 <= it <= 100_000_000
+pub type Price = Int where 0 <= it <= max_price
 pub type Quantity = Int where 1 <= it <= 100_000
 
-pub type LineKind = labor | part
+pub type LineKind = labor | part | storage
 pub LineKind is Json, Row
+
+// One line counts all of a ticket's storage days. It has this id, which the database never gives
+// out, and needs no room under `max_lines`.
+const storage_id = 0
 
 pub data Line { kind: LineKind, description: Text, quantity: Quantity, unit_cents: Price }
 pub Line is Row
@@ -37,6 +42,9 @@ pub data Ticket {
   status: Status = :draft,
   estimate_cents: Total = 0,
   approved_cents: Total? = none,
+  is_waiting_for_parts: Bool = false,
+  storage_cents_per_day: Price = 0,
+  next_storage_at: Moment? = none,
 }
 
 pub Ticket is Row
@@ -58,6 +66,8 @@ pub type Work =
   | remove_line(id: Int)
   | quote
   | start
+  | wait_for_parts
+  | receive_parts
   | finish
   | cancel
 
@@ -66,7 +76,7 @@ pub type Decision = approve | decline
 // `email` is the caller's confirmed address, and `shown_cents` is the total that they saw.
 pub data Answer { email: Text, decision: Decision, shown_cents: Int }
 
-pub type Action = work(Work) | answer(Answer)
+pub type Action = work(Work) | answer(Answer) | add_storage_day
 
 pub type Refusal =
   | no_such_line
@@ -75,6 +85,9 @@ pub type Refusal =
   | wrong_status(Status)
   | not_their_ticket
   | total_changed
+  | waiting_for_parts
+  | storage_is_automatic
+  | storage_not_due
 
 // ## What's true of every ticket
 
@@ -94,9 +107,21 @@ fn Ticket.is_within_approval(self) -> Bool {
   @approved_cents is some(approved) and 10 * @estimate_cents <= 11 * approved
 }
 
+// Storage stops while an answer is awaited, so the total that was mailed stays the one to answer.
+fn Ticket.accrues_storage(self) -> Bool {
+  @status is :approved and @is_waiting_for_parts and @storage_cents_per_day > 0
+}
+
+fn Repair.has_orderly_storage(self) -> Bool {
+  if (@ticket.next_storage_at is not none) != @ticket.accrues_storage() { return false }
+  line = @lines.get(storage_id) else return true
+  line.unit_cents == @ticket.storage_cents_per_day
+}
+
 pub fn Repair.is_valid(self) -> Bool {
   @adds_up()
     and @has_orderly_approvals()
+    and @has_orderly_storage()
     and (not @ticket.status.is_authorized or @ticket.is_within_approval())
 }
 
@@ -108,7 +133,13 @@ pub fn Repair.apply(edit self, action: Action, now: Moment) -> Bool {
   spec was = old self
   spec is_done = succeeds and was.is_valid()
 
-  claim if is_done { @is_valid() and @ticket.email == was.ticket.email }
+  claim if is_done { @adds_up() }
+  claim if is_done {
+    @has_orderly_approvals() and @ticket.email == was.ticket.email
+  }
+
+  claim if is_done { @has_orderly_storage() }
+  claim if is_done { @is_valid() }
 
   // No bike is worked on, or handed back, at over 110 percent of the last total that its owner
   // approved. This goes by the lines and the approvals, and not by the ticket's own totals.
@@ -167,6 +198,17 @@ pub fn Repair.apply(edit self, action: Action, now: Moment) -> Bool {
 
   claim if was.ticket.status is :finished | :declined | :canceled { fails }
 
+  // A storage day is only added once it's due, to an approved ticket that's waiting for parts. It
+  // costs the ticket's daily price, and the next is due no sooner than a day after it.
+  claim if is_done and action is :add_storage_day {
+    was.ticket.status is :approved
+      and was.ticket.is_waiting_for_parts
+      and @ticket.estimate_cents == was.ticket.estimate_cents + was.ticket.storage_cents_per_day
+      and was.ticket.next_storage_at is some(due)
+      and due <= now
+      and (@ticket.next_storage_at is none or @ticket.next_storage_at == due + 24h)
+  }
+
   // The customer is asked just when there's a new question: a quote, a pause, or another total.
   claim if succeeds {
     result
@@ -179,8 +221,10 @@ pub fn Repair.apply(edit self, action: Action, now: Moment) -> Bool {
   match action {
     :work(work) => @do_work(work)
     :answer(answer) => @take_answer(answer, now)
+    :add_storage_day => @add_storage_day(now)
   }
 
+  @ticket.update_wait(now)
   @ticket.status.awaits_answer and @ticket.total_to_answer() != asked_before
 }
 
@@ -193,12 +237,17 @@ fn Repair.do_work(edit self, work: Work) {
 
   match work {
     :add_line(line) => {
-      if @lines.size >= max_lines { fail Refusal.too_many_lines }
-      maps.add(edit @lines, line)
+      if line.kind is :storage { fail Refusal.storage_is_automatic }
+      if maps.count(@lines, other => other.kind is not :storage) >= max_lines {
+        fail Refusal.too_many_lines
+      }
+
+      add_line(edit @lines, line)
       @reprice()
     }
     :replace_line(id, line) => {
       if not @lines.has(id) { fail Refusal.no_such_line }
+      if id == storage_id or line.kind is :storage { fail Refusal.storage_is_automatic }
       @lines[id] = line
       @reprice()
     }
@@ -207,10 +256,24 @@ fn Repair.do_work(edit self, work: Work) {
       @reprice()
     }
     :quote => @ticket.advance(from: :draft, to: :quoted)
-    :start => @ticket.advance(from: :approved, to: :in_progress)
+    :start => {
+      @ticket.advance(from: :approved, to: :in_progress)
+      if @ticket.is_waiting_for_parts { fail Refusal.waiting_for_parts }
+    }
+    :wait_for_parts => {
+      @ticket.is_waiting_for_parts = true
+      if @ticket.status is :in_progress { @ticket.status = :approved }
+    }
+    :receive_parts => @ticket.is_waiting_for_parts = false
     :finish => @ticket.advance(from: :in_progress, to: :finished)
     :cancel => @ticket.status = :canceled
   }
+}
+
+fn add_line(edit lines: Map<Int, Line>, line: Line) {
+  claim lines.get(storage_id) == (old lines).get(storage_id)
+
+  maps.add(edit lines, line)
 }
 
 fn Ticket.advance(edit self, from: Status, to: Status) {
@@ -238,6 +301,27 @@ fn Repair.take_answer(edit self, answer: Answer, now: Moment) {
     }
     :decline => @ticket.status = :declined
   }
+}
+
+fn Repair.add_storage_day(edit self, now: Moment) {
+  due = @ticket.next_storage_at else fail Refusal.storage_not_due
+  if now < due or @ticket.status.is_closed { fail Refusal.storage_not_due }
+
+  days = (@lines.get(storage_id)?.quantity else 0) + 1
+  @lines[storage_id] = Line {
+    kind: :storage,
+    description: "Storage days",
+    quantity: Quantity.of(days) else fail Refusal.estimate_too_large,
+    unit_cents: @ticket.storage_cents_per_day,
+  }
+
+  @ticket.next_storage_at = due + 24h
+  @reprice()
+}
+
+fn Ticket.update_wait(edit self, now: Moment) {
+  if @status.is_closed { @is_waiting_for_parts = false }
+  @next_storage_at = if @accrues_storage() { @next_storage_at else (now + 24h) } else { none }
 }
 
 fn Repair.reprice(edit self) {

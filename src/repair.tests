@@ -9,7 +9,7 @@ fn Repair.answer(edit self, decision: Decision, shown_cents: Int, email: Str = "
 }
 
 fn quoted_at(cents: Price) -> Repair {
-  var repair = Repair { ticket: Ticket { email: "ann@example.com" } }
+  var repair = Repair { ticket: Ticket { email: "ann@example.com", storage_cents_per_day: 10 } }
   repair.work(:add_line(part(cents)))
   repair.work(:quote)
   repair
@@ -74,4 +74,34 @@ test "a pause outlasts a fall in price, and the limit then follows the lower app
   repair.answer(:approve, 500)
   repair.work(:replace_line(id, part(551)))
   expect repair.ticket.status == :paused
+}
+
+test "storage doesn't run before the first approval, or after the ticket is closed" {
+  var repair = quoted_at(1_000)
+  repair.work(:wait_for_parts)
+  expect repair.ticket.next_storage_at is none
+  repair.answer(:approve, 1_000)
+  expect repair.ticket.next_storage_at == Moment.epoch() + 24h
+  repair.work(:cancel)
+  expect repair.ticket.next_storage_at is none and not repair.ticket.is_waiting_for_parts
+}
+
+test "free storage adds no line" {
+  var repair = started_at(1_000)
+  repair.ticket.storage_cents_per_day = 0
+  repair.work(:wait_for_parts)
+  expect repair.apply(:add_storage_day, Moment.epoch() + 48h) fails :storage_not_due
+}
+
+test "other work doesn't put off a storage day, and a full ticket still gets it" {
+  var repair = started_at(1_000)
+  repair.work(:wait_for_parts)
+  for _ in 1..200 {
+    _ = repair.apply(:work(:add_line(part(0))), Moment.epoch() + 1h)
+  }
+
+  _ = repair.apply(:work(:wait_for_parts), Moment.epoch() + 2h)
+  expect repair.apply(:add_storage_day, Moment.epoch() + 24h - 1ms) fails :storage_not_due
+  _ = repair.apply(:add_storage_day, Moment.epoch() + 24h)
+  expect repair.ticket.estimate_cents == 1_010 and repair.lines.size == 201
 }

@@ -11,6 +11,7 @@ pub data Summary {
   email: Text,
   bike: Text,
   status: Status,
+  is_waiting_for_parts: Bool,
   estimate_cents: Int,
   approved_cents: Int?,
   taken_in_at: Moment,
@@ -33,13 +34,14 @@ pub LineView is Json, Row
 pub data TicketView {
   summary: format.Flat<Summary>,
   problem: Text,
+  storage_cents_per_day: Int,
   lines: List<LineView>,
   approvals: List<Approval>,
 }
 
 pub TicketView is Json
 
-data TicketRow is Row { summary: Summary, problem: Text }
+data TicketRow is Row { summary: Summary, problem: Text, storage_cents_per_day: Int }
 
 pub fn find(edit tx: Tx, visible: Visible, id: Int) -> TicketView? {
   ticket = try tx.find<TicketRow>(visible.tickets, id)
@@ -50,5 +52,11 @@ pub fn find(edit tx: Tx, visible: Visible, id: Int) -> TicketView? {
 
   approvals =
     tx.all<Approval>("select * from {visible.approvals()} where ticket_id = {id} order by number")
-  TicketView { summary: format.Flat(ticket.summary), problem: ticket.problem, lines, approvals }
+  TicketView {
+    summary: format.Flat(ticket.summary),
+    problem: ticket.problem,
+    storage_cents_per_day: ticket.storage_cents_per_day,
+    lines,
+    approvals,
+  }
 }

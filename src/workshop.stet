@@ -1,5 +1,6 @@
 // The mechanics' routes. Each handler returns a ticket's id, and the reply shows that ticket.
 import json { Json }
+import settings
 import server/db { Tx }
 import server/http { Created }
 import server/row
@@ -8,6 +9,7 @@ import ./access { Mechanic }
 import ./address
 import ./changes { Changed }
 import ./repair { Line, LineKind, Price, Quantity }
+import ./storage { Tariff }
 import ./views { TicketView }
 
 pub fn add_routes(edit router: http.Router<Text>) {
@@ -17,6 +19,8 @@ pub fn add_routes(edit router: http.Router<Text>) {
   router.change_then("DELETE /tickets/:id/lines/:line_id", remove_line, show)
   router.change_then("POST /tickets/:id/quote", quote, show)
   router.change_then("POST /tickets/:id/start", start, show)
+  router.change_then("POST /tickets/:id/wait-for-parts", wait_for_parts, show)
+  router.change_then("POST /tickets/:id/receive-parts", receive_parts, show)
   router.change_then("POST /tickets/:id/finish", finish, show)
   router.change_then("POST /tickets/:id/cancel", cancel, show)
 }
@@ -35,9 +39,11 @@ type Problem = Text where 1 <= it.char_count() <= 4_000
 data NewTicket is Json { email: Text, bike: Description, problem: Problem }
 
 fn take_in(mechanic: Mechanic, edit tx: Tx, new: NewTicket) -> Changed {
+  tariff = settings.Given<Tariff>.get()
   id = row.required(tx.execute_one<Int>("""
-    insert into {access.tickets_to_add(mechanic)} (email, bike, problem)
-    values ({address.normalize(new.email)}, {new.bike}, {new.problem}) returning id
+    insert into {access.tickets_to_add(mechanic)} (email, bike, problem, storage_cents_per_day)
+    values ({address.normalize(new.email)}, {new.bike}, {new.problem}, {tariff.cents_per_day})
+    returning id
     """))
 
   Changed { note: (), reply: id }
@@ -72,6 +78,14 @@ fn quote(mechanic: Mechanic, edit tx: Tx, id: Int) -> Changed {
 
 fn start(mechanic: Mechanic, edit tx: Tx, id: Int) -> Changed {
   changes.by_mechanic(edit tx, mechanic, id, :start)
+}
+
+fn wait_for_parts(mechanic: Mechanic, edit tx: Tx, id: Int) -> Changed {
+  changes.by_mechanic(edit tx, mechanic, id, :wait_for_parts)
+}
+
+fn receive_parts(mechanic: Mechanic, edit tx: Tx, id: Int) -> Changed {
+  changes.by_mechanic(edit tx, mechanic, id, :receive_parts)
 }
 
 fn finish(mechanic: Mechanic, edit tx: Tx, id: Int) -> Changed {
