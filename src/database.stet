@@ -1,6 +1,7 @@
 // The tables. The tests check every statement in the program against them.
 import server/db
 import server/db_group
+import server/db_rules
 import server/idempotency_sql
 import server/jobs_sql
 import server/members_sql
@@ -70,5 +71,38 @@ pub Migrations is db.Schema {
           where next_storage_at is not null
         """,
     ),
+
+    // The server's own changes are proved to keep these rules. The database checks them too, for
+    // the sake of migrations and edits by hand.
+    db.step(
+      "check_work_is_approved",
+      """
+        alter table ticket add constraint work_is_approved check (
+          status not in ('approved', 'in_progress', 'finished')
+          or (approved_cents is not null and 10 * estimate_cents <= 11 * approved_cents))
+        """,
+    ),
+    db_rules.always(
+      "estimate_adds_up",
+      "ticket",
+      """
+        estimate_cents =
+          (select coalesce(sum(quantity * unit_cents), 0) from ticket_line where ticket_id = ticket.id)
+        """,
+    ),
+    db_rules.always(
+      "last_approval_counts",
+      "ticket",
+      """
+        approved_cents is not distinct from
+          (select total_cents from approval where ticket_id = ticket.id order by number desc limit 1)
+        """,
+    ),
+    db_rules.on_insert(
+      "approved_by_owner",
+      "approval",
+      "new.email = (select email from ticket where id = new.ticket_id)",
+    ),
+    db_rules.on_update("approval_is_final", "approval", "false"),
   ]
 }

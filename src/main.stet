@@ -11,6 +11,7 @@ import server/session
 import server/session_sql
 import ./access { Role }
 import ./answers
+import ./changes
 import ./confirming
 import ./database
 import ./notices
@@ -18,6 +19,10 @@ import ./outbox { Outbox }
 import ./storage
 import ./tickets
 import ./workshop
+
+// Apart from the library's own tables, only these write to the database. So once a ticket has been
+// taken in, the claims on `Repair.apply` cover every change to it.
+claim never uses Db.write except [workshop.take_in, changes.apply]
 
 fn add_routes(edit router: http.Router<Text>, mailer: Outbox, shop_url: Str) {
   from mailer, shop_url

@@ -3,7 +3,9 @@ import error
 import json
 import keys { FakeKeys }
 import tasks
+import server/access_test
 import server/db { Schema }
+import server/request_search
 import server/scenarios {
   Reply, TestClient, anonymous, as_user, becomes_true, checkpoint, consistently, day, kill,
   mail_relay_address, move_clock, set_peer, start, wait,
@@ -177,6 +179,7 @@ test "a mechanic adds, replaces and removes lines, and the customer follows the 
     expect mechanic().put(path, line("part", 2_601)).int_at("estimate_cents") == 7_101
     expect ann.get("/tickets/{id}").int_at("estimate_cents") == 7_101
 
+    expect ann.post("/tickets/{id}/lines", line("part", 1)).status() == 403
     expect ann.delete(path).status() == 403
     expect ann.get("/tickets/{other}").status() == 404
     expect mechanic().delete("/tickets/{other}/lines/{part_id}").status() == 404
@@ -414,4 +417,65 @@ test "a ticket keeps its storage price, and a mechanic can waive the days but no
     expect mechanic().put(path, line("part", 1)).text_at("code") == "storage_is_automatic"
     expect mechanic().delete(path).int_at("estimate_cents") == 10_000
   })
+}
+
+// ## Every route, and other writers
+
+test "the database refuses an edit by hand that breaks a rule" {
+  with_server(() => {
+    (id, _) = in_progress()
+    _ = add_part(id, 5_000)
+    with db.Pool = db.new_pool(), Db = test_db.of_scene() {
+      expect db.execute("update ticket set bike = 'Blue tourer'") == 1
+      expect db.execute("update ticket set status = 'in_progress'") fails
+      expect db.execute("update ticket set approved_cents = 15000") fails
+      expect db.execute("update ticket_line set unit_cents = 1") fails
+      expect db.execute("update approval set approved_at = now()") fails
+      expect db.execute("delete from approval") fails
+      expect db.execute(
+        "insert into approval values ({id}, 2, 'bo@example.com', 10000, now())"
+      ) fails
+    }
+  })
+}
+
+fn set_up_customer(name: Str) -> access_test.Customer {
+  (id, customer) = (quoted(name, 1_000), confirmed(name))
+  _ = answer(customer, id, "approve", 1_000)
+  path = "/tickets/{id}/lines/{add_part(id, 50).int_at("lines.1.id")}"
+  _ = (mechanic().put(path, line("labor", 60)), mechanic().delete(path))
+  for work in ["wait-for-parts", "receive-parts", "start", "finish"] { _ = tell(id, work) }
+  _ = answer(customer, quoted(name, 1_000), "decline", 1_000)
+
+  // One ticket is left paused, one quoted and one a draft.
+  paused = quoted(name, 1_000)
+  _ = answer(customer, paused, "approve", 1_000)
+  _ = add_part(paused, 1_000)
+  _ = (quoted(name, 1_000), add_part(take_in(name), 1_000))
+  _ = customer.get("/tickets?after={customer.get("/tickets?limit=1").text_at("next")}")
+  access_test.Customer {
+    people: [customer],
+    staff: [mechanic()],
+    staff_only: [
+      "POST /tickets",
+      "/tickets/:id/lines/*",
+      "/tickets/:id/quote",
+      "/tickets/:id/start",
+      "/tickets/:id/wait-for-parts",
+      "/tickets/:id/receive-parts",
+      "/tickets/:id/finish",
+      "/tickets/:id/cancel",
+    ],
+  }
+}
+
+// This finds each route by itself, and fails if one customer can see or change another's data.
+test "each route keeps customers apart" {
+  set_time_limit(5m)
+  access_test.run(with_server, set_up_customer)
+}
+
+test "no run of requests breaks a rule or gets a 500" (seed: request_search.Seed) {
+  set_time_limit(5m)
+  request_search.run(with_server, seed, set_up_customer, requests: 150)
 }
