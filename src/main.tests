@@ -323,6 +323,18 @@ test "the customer is mailed the quote, a pause and a new total, and not a small
   })
 }
 
+test "odd characters in a description don't stop the mail" {
+  with_server(() => {
+    (id, _) = in_progress()
+    since = checkpoint()
+    with_nul = `{"kind":"part","description":"a\u0000","unit_cents":5000}`
+    expect mechanic().post("/tickets/{id}/lines", with_nul).status() == 400
+    odd = `{"kind":"part","description":"Zoë's\r\n.\r\n\u0001\r bell","unit_cents":5000}`
+    expect mechanic().post("/tickets/{id}/lines", odd).status() == 201
+    expect becomes_true(20s, () => has_notice(since, "bell: 1 x 50.00"))
+  })
+}
+
 test "after an outage and a crash, only the total that awaits an answer is mailed" {
   with_server(() => {
     (id, _) = in_progress()
