@@ -40,11 +40,7 @@ pub const stamp: Str = "confirmed"
 
 pub fn sign_in(request: http.SignInRequest, mechanics: config.Tokens) -> auth.SignIn<Text> {
   proof = auth.verify_token(request.bearer(), mechanics)
-  if proof is not none {
-    // No address has a colon before its @, so the prefix keeps a mechanic from being taken for a
-    // customer, whatever their name is.
-    return auth.by_proof_lookup(proof, proved => :found("mechanic:{proved.id}", Int(Role.mechanic)))
-  }
+  if proof is not none { return auth.by_proof(proof, Int(Role.mechanic)) }
 
   session.identify(request, sessions, email => {
     :found(session.Stamp { hash: stamp }, email, Int(Role.customer))

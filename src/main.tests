@@ -1,5 +1,4 @@
 // These tests run the real server beside an empty database, on a simulated network and clock.
-import error
 import json
 import keys { FakeKeys }
 import tasks
@@ -11,7 +10,6 @@ import server/scenarios {
   mail_relay_address, move_clock, set_peer, start, wait,
 }
 import server/test_db
-import ./address
 
 with scenarios
 
@@ -163,10 +161,6 @@ test "a session ends when its customer signs out, or after 30 days" {
   })
 }
 
-test "no customer can confirm a mechanic's id as their address" {
-  expect address.normalize("mechanic:ann@example.com") fails error.Error { status: 400, .. }
-}
-
 // ## Lines
 
 test "a mechanic adds, replaces and removes lines, and the customer follows the estimate" {
@@ -248,6 +242,16 @@ test "only the ticket's confirmed address answers, and only for the total as it 
     }
 
     expect ticket(id).text_at("status") == "quoted" and ticket(id).int_at("approvals.size") == 0
+  })
+}
+
+test "a mechanic who is named by a customer's address still can't answer for them" {
+  with_server(() => {
+    id = quoted("ann", 10_000)
+    kill()
+    start(["MECHANIC_TOKENS=ann@example.com:{mechanic_token}"])
+    expect ticket(id).status() == 200
+    expect answer(mechanic(), id, each("approve", "decline"), 10_000).status() == 403
   })
 }
 
