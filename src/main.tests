@@ -273,11 +273,17 @@ test "a decline or a cancellation closes the ticket" {
 test "an approval that races a price rise and a start never lets dearer work begin" {
   with_server(() => {
     (id, ann) = (quoted("ann", 10_000), confirmed("ann"))
+
+    // An approval takes longer to sign in, so the rise has to be held back for it to have a chance.
+    delay = each(0ms, 1ms, 50ms)
     (approval, rise, _) = simulate(
       only: [],
       () => tasks.all(
         () => answer(ann, id, "approve", 10_000).status(),
-        () => add_part(id, 5_000).status(),
+        () => {
+          wait(delay)
+          add_part(id, 5_000).status()
+        },
         () => tell(id, "start").status(),
       ),
     )
