@@ -104,5 +104,25 @@ pub Migrations is db.Schema {
       "new.email = (select email from ticket where id = new.ticket_id)",
     ),
     db_rules.on_update("approval_is_final", "approval", "false"),
+    db_rules.on_update("address_is_final", "ticket", "new.email = old.email"),
+
+    // An approval only goes when its whole ticket is erased.
+    db_rules.on_delete(
+      "approval_is_kept",
+      "approval",
+      "not exists (select 1 from ticket where id = old.ticket_id)",
+    ),
+
+    // The numbers are unique, so this says that they're 1, 2, 3 and so on, all by the ticket's
+    // owner.
+    db_rules.always(
+      "approvals_are_in_order",
+      "ticket",
+      """
+        (select coalesce(max(number), 0) = count(*) from approval where ticket_id = ticket.id)
+        and not exists (select 1 from approval
+          where ticket_id = ticket.id and (number < 1 or email <> ticket.email))
+        """,
+    ),
   ]
 }

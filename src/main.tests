@@ -1,6 +1,7 @@
 // These tests run the real server beside an empty database, on a simulated network and clock.
 import json
 import keys { FakeKeys }
+import sql
 import tasks
 import server/access_test
 import server/db { Schema }
@@ -18,10 +19,13 @@ with Keys, KeyChecks = FakeKeys.with_keys([("DATABASE_URL", "".bytes)])
 
 const mechanic_token: Str = "the-mechanics-token-for-tests"
 
-fn with_server(scene: fn()) {
+fn with_server(scene: fn()) { with_database(database.Migrations.steps, [], scene) }
+
+// The server runs any migrations that come after `migrated`.
+fn with_database(migrated: [db.Step], inserts: [Sql], scene: fn()) {
   test_db.run(
     main,
-    database.Migrations.steps,
+    migrated,
     settings: [
       "MECHANIC_TOKENS=max:{mechanic_token}",
       "SMTP={mail_relay_address("smtp")}",
@@ -29,6 +33,7 @@ fn with_server(scene: fn()) {
       "STORAGE_CENTS_PER_DAY=400",
       "MAIL_FROM=shop@example.com",
     ],
+    inserts: inserts,
     scene,
   )
 }
@@ -458,6 +463,91 @@ test "the database refuses an edit by hand that breaks a rule" {
         "insert into approval values ({id}, 2, 'bo@example.com', 10000, now())"
       ) fails
     }
+  })
+}
+
+// Sends statements to the scene's database in one transaction, and says why if that's refused.
+fn by_hand(statements: [sql.Statement]) -> Text {
+  with db.Pool = db.new_pool(), Db = test_db.of_scene() {
+    db.transaction(tx => {
+      for statement in statements { _ = tx.execute(statement) }
+    }) catch refusal {
+      return "{refusal}"
+    }
+  }
+
+  "saved"
+}
+
+// Returns a ticket that Ann has approved at $100, and again at $150.
+fn approved_twice() -> Int {
+  (id, ann) = in_progress()
+  _ = add_part(id, 5_000)
+  expect answer(ann, id, "approve", 15_000).int_at("approvals.size") == 2
+  id
+}
+
+test "an edit by hand can't readdress a ticket, or rewrite its approvals" {
+  with_server(() => {
+    (id, draft) = (approved_twice(), take_in("bo"))
+    before = ticket(id).body
+    for changed in [id, draft] {
+      expect by_hand(["update ticket set email = 'eve@example.com' where id = {changed}"])
+        .contains("address_is_final")
+    }
+
+    for number in [0, 4] {
+      expect by_hand([
+        "insert into approval values ({id}, {number}, 'ann@example.com', 15000, now())",
+      ]).contains("approvals_are_in_order")
+    }
+
+    expect by_hand(["delete from approval where number = 1"]).contains("approval_is_kept")
+
+    // Each of these would leave rows that agree with one another.
+    expect by_hand([
+      "delete from approval where number = 1",
+      "insert into approval values ({id}, 1, 'ann@example.com', 1, now())",
+    ]).contains("approval_is_kept")
+    expect by_hand([
+      "delete from approval where number = 2",
+      "update ticket set approved_cents = 10000, status = 'paused' where id = {id}",
+    ]).contains("approval_is_kept")
+
+    expect ticket(id).body == before
+    expect tell(id, "start").text_at("status") == "in_progress"
+  })
+}
+
+test "a whole ticket can still be erased by hand" {
+  with_server(() => {
+    id = approved_twice()
+    expect by_hand(["delete from approval", "delete from ticket_line", "delete from ticket"])
+      == "saved"
+    expect ticket(id).status() == 404
+  })
+}
+
+// A ticket that was approved twice, and has waited two days for parts. It's one statement, since
+// the rules are checked after each.
+const first_release_rows: Sql = """
+  with lines as (
+    insert into ticket_line
+    values (1, 0, 'storage', 'Storage days', 2, 400), (1, 7, 'part', 'Hub', 1, 15000)),
+  approvals as (
+    insert into approval
+    values (1, 1, 'ann@example.com', 10000, now()), (1, 2, 'ann@example.com', 15000, now()))
+  insert into ticket (id, email, bike, problem, status, estimate_cents, approved_cents,
+    is_waiting_for_parts, storage_cents_per_day, next_storage_at)
+  values (1, 'ann@example.com', 'Tourer', 'Gears', 'approved', 15800, 15000,
+    true, 400, now() + '1 day')
+  """
+
+test "the first release's tickets meet the rules that were added since" {
+  with_database(database.Migrations.steps[..15], [first_release_rows], () => {
+    expect by_hand(["delete from approval where number = 1"]).contains("approval_is_kept")
+    expect tell(1, "receive-parts").int_at("estimate_cents") == 15_800
+    expect tell(1, "start").text_at("status") == "in_progress"
   })
 }
 
