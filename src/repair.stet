@@ -127,6 +127,14 @@ pub fn Repair.is_valid(self) -> Bool {
 
 // ## Changing a ticket
 
+spec fn Action.names_line(self, id: Int) -> Bool {
+  match self {
+    :work(:replace_line(named, _) | :remove_line(named)) => id == named
+    :add_storage_day => id == storage_id
+    else => false
+  }
+}
+
 // Returns whether the customer has to be mailed the total.
 // A refused action may leave the repair half changed, so the caller has to discard it.
 pub fn Repair.apply(edit self, action: Action, now: Moment) -> Bool {
@@ -147,6 +155,37 @@ pub fn Repair.apply(edit self, action: Action, now: Moment) -> Bool {
     @approvals.get(@approvals.size) is some(last)
       and last.email == @ticket.email
       and 10 * maps.sum(@lines, line => line.quantity * line.unit_cents) <= 11 * last.total_cents
+  }
+
+  // An action leaves every line as it was, apart from the one that it names.
+  claim every id: Int {
+    if succeeds and was.lines.has(id) and not action.names_line(id) {
+      @lines.get(id) == was.lines.get(id)
+    }
+  }
+
+  // No line appears, other than the one that a mechanic adds or the one for storage.
+  claim every id: Int {
+    if succeeds and not was.lines.has(id) and @lines.get(id) is some(added) {
+      if id == storage_id { action is :add_storage_day } else { action == :work(:add_line(added)) }
+    }
+  }
+
+  // A line is added once, replaced or removed, and the estimate moves by just that much.
+  claim if is_done {
+    spec rise = @ticket.estimate_cents - was.ticket.estimate_cents
+    match action {
+      :work(:add_line(line)) =>
+        @lines.size == was.lines.size + 1 and rise == line.quantity * line.unit_cents
+      :work(:replace_line(id, line)) => was.lines.get(id) is some(replaced)
+        and @lines.get(id) == line
+        and rise == line.quantity * line.unit_cents - replaced.quantity * replaced.unit_cents
+      :work(:remove_line(id)) => was.lines.get(id) is some(removed)
+        and not @lines.has(id)
+        and rise == -removed.quantity * removed.unit_cents
+      :add_storage_day => rise == was.ticket.storage_cents_per_day
+      else => rise == 0
+    }
   }
 
   // Work on an approved ticket pauses it just when the estimate goes over that limit.
