@@ -124,5 +124,31 @@ pub Migrations is db.Schema {
           where ticket_id = ticket.id and (number < 1 or email <> ticket.email))
         """,
     ),
+    db.step(
+      "check_waits_for_parts",
+      """
+        alter table ticket
+          add constraint no_work_while_waiting check (
+            not (status = 'in_progress' and is_waiting_for_parts)),
+          add constraint storage_follows_the_wait check (
+            (next_storage_at is not null)
+            = (status = 'approved' and is_waiting_for_parts and storage_cents_per_day > 0));
+        alter table ticket_line
+          add constraint storage_is_one_line check ((kind = 'storage') = (id = 0))
+        """,
+    ),
+    db_rules.on_update(
+      "storage_price_is_final",
+      "ticket",
+      "new.storage_cents_per_day = old.storage_cents_per_day",
+    ),
+    db_rules.always(
+      "storage_has_its_price",
+      "ticket",
+      """
+        not exists (select 1 from ticket_line
+          where ticket_id = ticket.id and id = 0 and unit_cents <> ticket.storage_cents_per_day)
+        """,
+    ),
   ]
 }

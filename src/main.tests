@@ -472,7 +472,7 @@ fn by_hand(statements: [sql.Statement]) -> Text {
     db.transaction(tx => {
       for statement in statements { _ = tx.execute(statement) }
     }) catch refusal {
-      return "{refusal}"
+      return if refusal.cause is :constraint(name) { name } else { "{refusal}" }
     }
   }
 
@@ -516,6 +516,30 @@ test "an edit by hand can't readdress a ticket, or rewrite its approvals" {
 
     expect ticket(id).body == before
     expect tell(id, "start").text_at("status") == "in_progress"
+  })
+}
+
+test "an edit by hand can't break the rules of a wait for parts" {
+  with_server(() => {
+    (id, _) = in_progress()
+    expect by_hand(["update ticket set is_waiting_for_parts = true"])
+      .contains("no_work_while_waiting")
+    expect by_hand(["update ticket set next_storage_at = now()"])
+      .contains("storage_follows_the_wait")
+    _ = tell(id, "wait-for-parts")
+    expect by_hand(["update ticket set next_storage_at = null"])
+      .contains("storage_follows_the_wait")
+    expect by_hand(["update ticket set storage_cents_per_day = 900"])
+      .contains("storage_price_is_final")
+
+    pass(day * 2)
+    expect by_hand(["update ticket_line set quantity = 1, unit_cents = 800 where id = 0"])
+      .contains("storage_has_its_price")
+    for kind in ["part", "storage"] {
+      expect by_hand(["update ticket_line set kind = {kind}"]).contains("storage_is_one_line")
+    }
+
+    expect tell(id, "receive-parts").int_at("estimate_cents") == 10_800
   })
 }
 

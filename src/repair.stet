@@ -114,6 +114,7 @@ fn Ticket.accrues_storage(self) -> Bool {
 
 fn Repair.has_orderly_storage(self) -> Bool {
   if (@ticket.next_storage_at is not none) != @ticket.accrues_storage() { return false }
+  if not @lines.all((id, line) => (line.kind is :storage) == (id == storage_id)) { return false }
   line = @lines.get(storage_id) else return true
   line.unit_cents == @ticket.storage_cents_per_day
 }
@@ -123,6 +124,7 @@ pub fn Repair.is_valid(self) -> Bool {
     and @has_orderly_approvals()
     and @has_orderly_storage()
     and (not @ticket.status.is_authorized or @ticket.is_within_approval())
+    and not (@ticket.status is :in_progress and @ticket.is_waiting_for_parts)
 }
 
 // ## Changing a ticket
@@ -246,6 +248,41 @@ pub fn Repair.apply(edit self, action: Action, now: Moment) -> Bool {
       and was.ticket.next_storage_at is some(due)
       and due <= now
       and (@ticket.next_storage_at is none or @ticket.next_storage_at == due + 24h)
+      and @lines.get(storage_id) is some(days)
+      and days.kind is :storage
+      and days.quantity == (was.lines.get(storage_id)?.quantity else 0) + 1
+      and days.unit_cents == was.ticket.storage_cents_per_day
+  }
+
+  // A ticket keeps the storage price that it was taken in at.
+  claim @ticket.storage_cents_per_day == was.ticket.storage_cents_per_day
+
+  // A wait for parts lasts until they arrive or the ticket is closed, and no work is done in it.
+  claim if is_done {
+    @ticket.is_waiting_for_parts
+      == (@ticket.status is not :finished | :declined | :canceled
+        and action is not :work(:receive_parts)
+        and (was.ticket.is_waiting_for_parts or action is :work(:wait_for_parts)))
+  }
+
+  claim if is_done and (was.ticket.is_waiting_for_parts or @ticket.is_waiting_for_parts) {
+    @ticket.status is not :in_progress | :finished
+  }
+
+  // Storage runs just while an approved ticket waits, unless it's free. The first day is due 24
+  // hours after that begins or resumes, and only adding a day moves the time.
+  claim if is_done {
+    if @ticket.status is not :approved
+        or not @ticket.is_waiting_for_parts
+        or @ticket.storage_cents_per_day == 0 {
+      @ticket.next_storage_at is none
+    } else if was.ticket.status is not :approved or not was.ticket.is_waiting_for_parts {
+      @ticket.next_storage_at == now + 24h
+    } else if action is not :add_storage_day {
+      @ticket.next_storage_at == was.ticket.next_storage_at
+    } else {
+      @ticket.next_storage_at is not none
+    }
   }
 
   // The customer is asked just when there's a new question: a quote, a pause, or another total.
