@@ -209,6 +209,10 @@ test "lines that are added at the same time all count" {
 
 // ## Approving
 
+fn approved_at(shown: Reply, index: Int) -> Moment {
+  json.decode<Moment>(shown.json_at("approvals.{index}.approved_at"))
+}
+
 test "a dearer part stops the work until the customer approves the new total" {
   with_server(() => {
     (id, ann) = in_progress()
@@ -226,6 +230,25 @@ test "a dearer part stops the work until the customer approves the new total" {
     expect approved.text_at("approvals.1.email") == "ann@example.com"
     expect tell(id, "start").status() == 200 and tell(id, "finish").text_at("status") == "finished"
     expect add_part(id, 1).status() == 409
+  })
+}
+
+test "an approval records when it was given, and a retry or a later one leaves that alone" {
+  with_server(() => {
+    (id, ann) = (quoted("ann", 10_000), confirmed("ann"))
+    move_clock(day * 2)
+    retrying = ann.with_header("idempotency-key", "first")
+    (earliest, first, latest) = (Clock.now(), answer(retrying, id, "approve", 10_000), Clock.now())
+    expect earliest <= approved_at(first, 0) <= latest
+
+    move_clock(1h)
+    expect answer(retrying, id, "approve", 10_000).json_at("approvals")
+      == first.json_at("approvals")
+    _ = add_part(id, 5_000)
+    move_clock(day * 3)
+    (from, second, until) = (Clock.now(), answer(ann, id, "approve", 15_000), Clock.now())
+    expect from <= approved_at(second, 1) <= until
+    expect second.json_at("approvals.0") == first.json_at("approvals.0")
   })
 }
 

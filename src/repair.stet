@@ -212,13 +212,15 @@ pub fn Repair.apply(edit self, action: Action, now: Moment) -> Bool {
         and answer.shown_cents == was.ticket.estimate_cents)
   }
 
-  // An approval records the total that was shown, and nothing else adds one.
+  // An approval records who gave it, when, and the total that was shown. Nothing else adds one.
   claim if is_done {
     if action is :answer(answer) and answer.decision is :approve {
       @ticket.status is :approved
         and @ticket.estimate_cents == answer.shown_cents
         and @approvals.size == was.approvals.size + 1
         and @approvals.get(@approvals.size) is some(added)
+        and added.email == answer.email
+        and added.approved_at == now
         and added.total_cents == answer.shown_cents
     } else {
       @approvals.size == was.approvals.size
