@@ -127,7 +127,48 @@ pub fn Repair.is_valid(self) -> Bool {
     and not (@ticket.status is :in_progress and @ticket.is_waiting_for_parts)
 }
 
-// ## Changing a ticket
+// ## What the claims expect of each action
+
+// These take their limits from NOTES.md and not from the code, so that a slip in one is noticed.
+spec fn Repair.has_room_for(self, more_cents: Int) -> Bool {
+  @ticket.estimate_cents + more_cents <= 1_000_000_000_000
+}
+
+spec fn Repair.allows(self, work: Work) -> Bool {
+  @ticket.status is not :finished | :declined | :canceled and match work {
+    :add_line(line) => line.kind is :labor | :part
+      and maps.count(@lines, other => other.kind is not :storage) < 200
+      and @has_room_for(line.quantity * line.unit_cents)
+    :replace_line(id, line) => line.kind is :labor | :part
+      and @lines.get(id) is some(replaced)
+      and replaced.kind is :labor | :part
+      and @has_room_for(line.quantity * line.unit_cents - replaced.quantity * replaced.unit_cents)
+    :remove_line(id) => @lines.has(id)
+    :quote => @ticket.status is :draft
+    :start => @ticket.status is :approved and not @ticket.is_waiting_for_parts
+    :finish => @ticket.status is :in_progress
+    :wait_for_parts | :receive_parts | :cancel => true
+  }
+}
+
+spec fn Repair.owes_storage(self, now: Moment) -> Bool {
+  @ticket.next_storage_at is some(due)
+    and due <= now
+    and (@lines.get(storage_id)?.quantity else 0) < 100_000
+    and @has_room_for(@ticket.storage_cents_per_day)
+}
+
+spec fn Action.status_after(self, status: Status) -> Status {
+  match self {
+    :answer(answer) => if answer.decision is :approve { :approved } else { :declined }
+    :work(:quote) => :quoted
+    :work(:start) => :in_progress
+    :work(:wait_for_parts) if status is :in_progress => :approved
+    :work(:finish) => :finished
+    :work(:cancel) => :canceled
+    else => status
+  }
+}
 
 spec fn Action.names_line(self, id: Int) -> Bool {
   match self {
@@ -136,6 +177,8 @@ spec fn Action.names_line(self, id: Int) -> Bool {
     else => false
   }
 }
+
+// ## Changing a ticket
 
 // Returns whether the customer has to be mailed the total.
 // A refused action may leave the repair half changed, so the caller has to discard it.
@@ -210,6 +253,16 @@ pub fn Repair.apply(edit self, action: Action, now: Moment) -> Bool {
       == (was.ticket.status is :quoted | :paused
         and answer.email == was.ticket.email
         and answer.shown_cents == was.ticket.estimate_cents)
+  }
+
+  // Nothing else is refused without a reason either, and nothing that has one gets through.
+  claim if was.is_valid() and action is :work(work) { succeeds == was.allows(work) }
+  claim if was.is_valid() and action is :add_storage_day { succeeds == was.owes_storage(now) }
+
+  // Apart from a pause, the status is the one that was asked for.
+  claim if is_done {
+    @ticket.status == action.status_after(was.ticket.status)
+      or (@ticket.status is :paused and was.ticket.status is :approved | :in_progress)
   }
 
   // An approval records who gave it, when, and the total that was shown. Nothing else adds one.
