@@ -13,7 +13,7 @@ pub fn add_routes(edit router: http.Router<Text>) {
 }
 
 // The total that the customer was looking at when they answered.
-data ShownTotal is Json { total_cents: Int }
+pub data ShownTotal is Json { total_cents: Int }
 
 fn approve(customer: Customer, edit tx: Tx, id: Int, shown: ShownTotal) -> Changed {
   changes.by_customer(edit tx, customer, id, :approve, shown.total_cents)

@@ -36,6 +36,8 @@ pub fn add_storage_day(edit tx: Tx, id: Int) { apply(edit tx, id, :add_storage_d
 
 // Locks the ticket, and saves all that the action changes, or nothing if it's refused.
 fn apply(edit tx: Tx, id: Int, action: Action) {
+  claim before db_group.key(values) { values.size == 1 and values[0] == "{id}" }
+
   now = Clock.now()
   (should_mail, saved) = db_group.update(
     edit tx,

@@ -4,6 +4,7 @@
 import cores
 import settings
 import system
+import server/auth
 import server/config
 import server/db { Db }
 import server/http
@@ -16,6 +17,7 @@ import ./confirming
 import ./database
 import ./notices
 import ./outbox { Outbox }
+import ./repair { Repair }
 import ./storage
 import ./tickets
 import ./workshop
@@ -23,6 +25,44 @@ import ./workshop
 // Apart from the library's own tables, only these write to the database. So once a ticket has been
 // taken in, the claims on `Repair.apply` cover every change to it.
 claim never uses Db.write except [workshop.take_in, changes.apply]
+
+// There's one way to get a customer's session, and its claim says that it takes a mailed code.
+claim never uses auth.any_sign_in_as except [confirming.confirm]
+claim never uses session.begin except [confirming.confirm]
+
+// An answer is only given in the name of the customer who signed in for this request, and for the
+// total in its body.
+claim before Repair.apply(_, action, _) inside http.run_route, storage.add_day {
+  if action is :answer(answer) {
+    any http.SignedIn<Text>.owner(caller) returned owner {
+      caller.role == Int(Role.customer) and owner.id == answer.email
+    }
+  }
+}
+
+claim before Repair.apply(_, action, _) inside http.run_route, storage.add_day {
+  if action is :answer(answer) {
+    any http.has_read<answers.ShownTotal>(_, _, sent) returned _ {
+      sent.total_cents == answer.shown_cents
+    }
+  }
+}
+
+// Only a mechanic's request does work on a ticket.
+claim before Repair.apply(_, action, _) inside http.run_route, storage.add_day {
+  if action is :work(_) { http.Call<access.Mechanic>.verified returned _ }
+}
+
+// A request only changes the ticket in its path.
+claim before changes.apply(_, id, action) inside http.run_route, storage.add_day {
+  action is :add_storage_day
+    or any http.has_read<Int>(_, name, sent) returned _ { name == "id" and sent == id }
+}
+
+// Each change is made at a time that was read from the clock for it.
+claim before Repair.apply(_, _, now) inside changes.apply {
+  any Clock.now returned time { time == now }
+}
 
 fn add_routes(edit router: http.Router<Text>, mailer: Outbox, shop_url: Str) {
   from mailer, shop_url
