@@ -38,6 +38,15 @@ pub fn add_storage_day(edit tx: Tx, id: Int) { apply(edit tx, id, :add_storage_d
 fn apply(edit tx: Tx, id: Int, action: Action) {
   claim before db_group.key(values) { values.size == 1 and values[0] == "{id}" }
 
+  // If the change calls for mail, that's queued with it, for this ticket and its saved total.
+  claim if succeeds {
+    after db_group.update<Repair, Bool> returned (true, saved) {
+      any notices.queue(_, ticket_id, total_cents) returned _ {
+        ticket_id == id and total_cents == saved.ticket.estimate_cents
+      }
+    }
+  }
+
   now = Clock.now()
   (should_mail, saved) = db_group.update(
     edit tx,
@@ -46,6 +55,15 @@ fn apply(edit tx: Tx, id: Int, action: Action) {
     tables,
     Repair.is_valid,
     stored => {
+      // What's saved is just what `Repair.apply` made of what was loaded, and never a refusal.
+      claim before Repair.apply(given, done, _) { identical(given, old stored) and done == action }
+      claim if succeeds {
+        Repair.apply.calls.size == 1
+          and any Repair.apply(left, _, _) returned calls_for_mail {
+            identical(left, stored) and result == calls_for_mail
+          }
+      }
+
       stored.apply(action, now) catch refusal { fail explain(refusal) }
     },
   )
