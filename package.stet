@@ -12,3 +12,5 @@ limits src/main.stet
   only src/storage may use src/access.tickets_for_storage, src/changes.add_storage_day
   only src/confirming may use auth.any_sign_in_as
   only src/changes may use server/db_group, db.unchecked
+  only src/access may use owned.Whole.shared, session.identify
+  nobody may use other opt-outs

@@ -64,6 +64,11 @@ fn apply(edit tx: Tx, id: Int, action: Action) {
           }
       }
 
+      // All that a stranger learns of a ticket is that it wasn't found.
+      claim if action is :answer(answer) and answer.email != (old stored).ticket.email {
+        fails refusal and identical(refusal, error.not_found())
+      }
+
       stored.apply(action, now) catch refusal { fail explain(refusal) }
     },
   )

@@ -8,8 +8,10 @@ import server/auth
 import server/config
 import server/db { Db }
 import server/http
+import server/owned
 import server/session
 import server/session_sql
+import server/tables
 import ./access { Role }
 import ./answers
 import ./changes
@@ -63,6 +65,24 @@ claim before changes.apply(_, id, action) inside http.run_route, storage.add_day
 claim before Repair.apply(_, _, now) inside changes.apply {
   any Clock.now returned time { time == now }
 }
+
+// A statement only reaches the rows that it's given. A request gets those of its caller's own
+// address, unless it's a mechanic's. Only the mail job, and a change, look at anyone's.
+claim before tables.OfMember.readable(member, _) inside http.run_route {
+  any http.SignedIn<Text>.owner(_) returned caller { caller.id == member.id }
+}
+
+claim before tables.OfMember.as_parents(member, _) inside http.run_route {
+  any http.SignedIn<Text>.owner(_) returned caller { caller.id == member.id }
+}
+
+claim before owned.Whole.for_staff(_, _) inside http.run_route {
+  http.Call<access.Mechanic>.verified returned _
+    or any http.Call<access.CustomerOrMechanic>.verified returned user { user.staff is not none }
+}
+
+claim never uses owned.Whole.shared except [notices.deliver]
+claim never uses db.unchecked except [changes.apply]
 
 fn add_routes(edit router: http.Router<Text>, mailer: Outbox, shop_url: Str) {
   from mailer, shop_url

@@ -11,6 +11,7 @@ import server/scenarios {
   mail_relay_address, move_clock, set_peer, start, wait,
 }
 import server/test_db
+import server/two_worlds
 
 with scenarios
 
@@ -632,6 +633,41 @@ fn set_up_customer(name: Str) -> access_test.Customer {
 test "each route keeps customers apart" {
   set_time_limit(5m)
   access_test.run(with_server, set_up_customer)
+}
+
+// Asks about Ann's ticket as strangers do, with its real total among their guesses. They also ask
+// for a code for her address, in case that says whether it has a ticket.
+fn pry(bo: TestClient, id: Int) {
+  for decision in ["approve", "decline"] {
+    for total in [10_000, 15_000] { _ = answer(bo, id, decision, total) }
+  }
+
+  _ = bo.get("/tickets/{id}")
+  _ = anonymous().post("/codes", `{"email":"ann@example.com"}`)
+}
+
+const lists: List<Text> = ["/tickets?limit=1", "/tickets?status=quoted", "/tickets?status=paused"]
+
+test "nobody else can tell that Ann has a ticket" {
+  set_time_limit(5m)
+  two_worlds.run(with_server, worlds => {
+    (_, ann, bo) = (quoted("bo", 500), confirmed("ann"), confirmed("bo"))
+    secret =
+      worlds.secretly(owner: ann, outsiders: [bo, anonymous()], () => ticket(quoted("ann", 10_000)))
+    pry(bo, secret.int_at("id"))
+    worlds.also_get(lists)
+  })
+}
+
+test "nobody else can tell that Ann's price has risen, and paused her ticket" {
+  set_time_limit(5m)
+  two_worlds.run(with_server, worlds => {
+    (_, bo) = (quoted("bo", 500), confirmed("bo"))
+    (id, ann) = in_progress()
+    _ = worlds.secretly(owner: ann, outsiders: [bo, anonymous()], () => add_part(id, 5_000))
+    pry(bo, id)
+    worlds.also_get(lists)
+  })
 }
 
 test "no run of requests breaks a rule or gets a 500" (seed: request_search.Seed) {

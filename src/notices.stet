@@ -36,6 +36,22 @@ pub fn deliver(mailer: Outbox, shop_url: Str) {
 }
 
 fn send(mailer: Outbox, shop_url: Str, job: jobs.Job<Notice>) {
+  // A ticket is only ever mailed to its own address.
+  claim before Outbox.send(_, to, _, text, _) {
+    any wording(view, _) returned written {
+      written == text and smtp.Address.parse(view.summary.value.email) == to
+    }
+  }
+
+  // The job only ends without a mail if the ticket has moved on.
+  claim if succeeds {
+    Outbox.send returned _ or any views.find(_, _, id) returned some(view) {
+      id == job.value.ticket_id
+        and (view.summary.value.status is not :quoted | :paused
+          or view.summary.value.estimate_cents != job.value.total_cents)
+    }
+  }
+
   view = error.found(
     db.snapshot(tx => views.find(edit tx, access.visible_to_notices(), job.value.ticket_id))
   )

@@ -255,6 +255,11 @@ pub fn Repair.apply(edit self, action: Action, now: Moment) -> Bool {
         and answer.shown_cents == was.ticket.estimate_cents)
   }
 
+  // A stranger's answer gets one refusal, whatever the ticket's status and total are.
+  claim if action is :answer(answer) and answer.email != was.ticket.email {
+    fails :not_their_ticket
+  }
+
   // Nothing else is refused without a reason either, and nothing that has one gets through.
   claim if was.is_valid() and action is :work(work) { succeeds == was.allows(work) }
   claim if was.is_valid() and action is :add_storage_day { succeeds == was.owes_storage(now) }
