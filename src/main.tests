@@ -470,6 +470,60 @@ test "a ticket keeps its storage price, and a mechanic can waive the days but no
   })
 }
 
+test "a ticket that's too dear for another storage day doesn't hold up the others" {
+  with_server(() => {
+    (dear, ann) = (take_in("ann"), confirmed("ann"))
+    _ = mechanic().post("/tickets/{dear}/lines", line("part", 100_000_000, quantity: 10_000))
+    _ = tell(dear, "quote")
+    expect answer(ann, dear, "approve", 1_000_000_000_000).status() == 200
+    usual = quoted("ann", 10_000)
+    _ = answer(ann, usual, "approve", 10_000)
+    _ = (tell(dear, "wait-for-parts"), tell(usual, "wait-for-parts"))
+
+    for days in 1..=2 {
+      pass(day)
+      expect ticket(usual).int_at("estimate_cents") == 10_000 + days * 400
+    }
+
+    expect tell(dear, "receive-parts").int_at("estimate_cents") == 1_000_000_000_000
+  })
+}
+
+test "whatever fails, a storage day is added once, and its pause is mailed" {
+  set_time_limit(5m)
+  with_server(() => {
+    (id, _) = in_progress()
+    _ = (add_part(id, 700), tell(id, "wait-for-parts"))
+    since = checkpoint()
+    move_clock(day - 2s)
+    simulate(() => wait(3s))
+
+    expect becomes_true(30m, () => has_notice(since, "the estimate is now 111.00."))
+    seen = ticket(id)
+    expect seen.text_at("status") == "paused" and seen.int_at("estimate_cents") == 11_100
+  })
+}
+
+test "a storage day and a part that come together both count" {
+  with_server(() => {
+    (id, _) = in_progress()
+    _ = tell(id, "wait-for-parts")
+    move_clock(day - 1s)
+
+    // The job looks twice a second, so some of these meet it. Neither they nor it alone would
+    // pause.
+    statuses = simulate(only: [], () => tasks.map_index(7, i => {
+      wait(1s + 100ms * i)
+      add_part(id, 100).status()
+    }))
+
+    wait(10s)
+    expect statuses.all(status => status == 201)
+    expect ticket(id).int_at("estimate_cents") == 11_100
+      and ticket(id).text_at("status") == "paused"
+  })
+}
+
 // ## Every route, and other writers
 
 test "the database refuses an edit by hand that breaks a rule" {
