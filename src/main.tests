@@ -1,6 +1,7 @@
 // These tests run the real server beside an empty database, on a simulated network and clock.
 import json
 import keys { FakeKeys }
+import smtp
 import sql
 import tasks
 import server/access_test
@@ -61,7 +62,9 @@ fn mailed_code(email: Str) -> Text {
 }
 
 fn codes_since(since: scenarios.Checkpoint, email: Str) -> List<Text> {
-  since.outgoing_calls("MAIL {email.lower_ascii()}")
+  // SMTP puts quotes around some addresses.
+  to = smtp.Address.parse(email.lower_ascii()) else panic("the test's address is valid")
+  since.outgoing_calls("MAIL {to.smtp_text()}")
     .filter_map(mail => { copy (try mail.body.cut_text("Your code is ").1).lines()[0] })
 }
 
@@ -136,6 +139,33 @@ test "a customer sees the tickets for their address, however it was typed, and n
     expect mechanic().get("/tickets").int_at("items.size") == 2
     expect anonymous().get("/tickets").status() == 401
     expect ann.post("/tickets", new_ticket("ann@example.com")).status() == 403
+  })
+}
+
+test "a bike is only taken in for an address that can be confirmed" {
+  with_server(() => {
+    for email in ["ann@gmail", "ann@[192.0.2.1]", "ann@my_shop.com"] {
+      expect mechanic().post("/tickets", new_ticket(email)).status() == 400
+    }
+
+    longest = "{"a".repeat(64)}@{"b".repeat(60)}.{"c".repeat(60)}.{"d".repeat(63)}.com"
+    for email in ["o'neil+bike@example.com", "a..b@example.com", "a@xn--bcher-kva.de", longest] {
+      id = mechanic().post("/tickets", new_ticket(email)).int_at("id")
+      owner = with_token("owner", send_code(email, mailed_code(email)).text_at("token"))
+      expect owner.get("/tickets/{id}").status() == 200
+    }
+  })
+}
+
+test "taking in a bike and asking for a code agree on each character of an address" {
+  with_server(() => {
+    for byte in u8(' ')..=u8('~') {
+      for email in ["a{Char(byte)}b@example.com", "a@b{Char(byte)}c.com"] {
+        is_taken = mechanic().post("/tickets", new_ticket(email)).status() == 201
+        asked = anonymous().post("/codes", json.object().put("email", email).finish())
+        expect asked.status() == if is_taken { 202 } else { 400 }
+      }
+    }
   })
 }
 
