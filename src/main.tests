@@ -554,6 +554,187 @@ test "a storage day and a part that come together both count" {
   })
 }
 
+// ## The server beside a plain model
+// The model is written from SPEC.md and NOTES.md, and shares no code with the server. It checks
+// what the proofs leave out: that each route asks for its own action, and what's saved and shown.
+
+// The prices are on both sides of ten percent of the first.
+table Part | cents: Int {
+  wheel    | 10_000
+  tire     | 1_001
+  chain    | 1_000
+  washer   | 0
+}
+
+table Order      | path: Str {
+  quote          | "quote"
+  start          | "start"
+  wait_for_parts | "wait-for-parts"
+  receive_parts  | "receive-parts"
+  finish         | "finish"
+  cancel         | "cancel"
+}
+
+type Step =
+  | add(Part)
+  | swap_last(Part)
+  | remove_first
+  | order(Order)
+  | approve
+  | approve_other_total
+  | decline
+  | pass_13_hours
+
+data Model {
+  status: Text = "draft",
+  storage_days: Int = 0,
+  parts: List<Int> = [],
+  approvals: List<Int> = [],
+  is_waiting: Bool = false,
+  hours_owed: Int = 0,
+  mailed: List<Int> = [],
+}
+
+fn Model.total(self) -> Int { @parts.sum() + @storage_days * 400 }
+
+fn Model.lines(self) -> List<Int> {
+  if @storage_days > 0 { [@storage_days * 400] + @parts } else { copy @parts }
+}
+
+fn Model.advance(edit self, from: [Str], to: Str) -> Bool {
+  if not from.has(@status) { return false }
+  @status = to
+  true
+}
+
+// Returns whether the step is accepted.
+fn Model.try_step(edit self, step: Step) -> Bool {
+  if @status is "finished" | "declined" | "canceled" { return step is :pass_13_hours }
+
+  match step {
+    :add(part) => @parts.push(part.cents)
+    :swap_last(part) => {
+      _ = @parts.pop() else return false
+      @parts.push(part.cents)
+    }
+    :remove_first => {
+      if @lines().is_empty() { return false }
+      if @storage_days > 0 { @storage_days = 0 } else { _ = @parts.remove(0) }
+    }
+    :order(:quote) => return @advance(["draft"], "quoted")
+    :order(:start) => return not @is_waiting and @advance(["approved"], "in_progress")
+    :order(:wait_for_parts) => {
+      @is_waiting = true
+      _ = @advance(["in_progress"], "approved")
+    }
+    :order(:receive_parts) => @is_waiting = false
+    :order(:finish) => return @advance(["in_progress"], "finished")
+    :order(:cancel) => @status = "canceled"
+    :approve => {
+      if not @advance(["quoted", "paused"], "approved") { return false }
+      @approvals.push(@total())
+    }
+    :approve_other_total => return false
+    :decline => return @advance(["quoted", "paused"], "declined")
+    :pass_13_hours => @hours_owed += 13
+  }
+
+  true
+}
+
+fn Model.take_step(edit self, step: Step) -> Bool {
+  before = (copy @status, @total())
+  if not @try_step(step) { return false }
+
+  if @status != "approved" or not @is_waiting { @hours_owed = 0 }
+  if @hours_owed >= 24 {
+    @hours_owed -= 24
+    @storage_days += 1
+  }
+
+  if @approvals.last() is some(approved) and 10 * @total() > 11 * approved {
+    if @advance(["approved", "in_progress"], "paused") { @hours_owed = 0 }
+  }
+
+  if @status is "quoted" | "paused" and (copy @status, @total()) != before {
+    @mailed.push(@total())
+  }
+
+  true
+}
+
+// Returns whether the server accepts the step.
+fn send_step(step: Step, id: Int, ann: TestClient) -> Bool {
+  seen = ticket(id)
+  (total, line_ids) = (seen.int_at("estimate_cents"), column(seen, "lines", "id"))
+  reply = match step {
+    :add(part) => add_part(id, part.cents)
+    :swap_last(part) =>
+      mechanic().put("/tickets/{id}/lines/{line_ids.last() else 999}", line("part", part.cents))
+    :remove_first => mechanic().delete("/tickets/{id}/lines/{line_ids.first() else 999}")
+    :order(order) => tell(id, order.path)
+    :approve => answer(ann, id, "approve", total)
+    :approve_other_total => answer(ann, id, "approve", total - 1)
+    :decline => answer(ann, id, "decline", total)
+    :pass_13_hours => {
+      pass(13h)
+      return true
+    }
+  }
+
+  expect reply.status() < 500
+  if reply.status() >= 400 { expect ticket(id).body == seen.body }
+  reply.status() < 300
+}
+
+fn column(shown: Reply, list: Str, field: Str) -> List<Int> {
+  List.filled_by(shown.int_at("{list}.size"), i => shown.int_at("{list}.{i}.{field}"))
+}
+
+// A run begins with some of these, since random steps would seldom get far.
+const opening: List<Step> = [
+  :add(:wheel),
+  :order(:quote),
+  :approve,
+  :order(:start),
+  :order(:wait_for_parts),
+  :pass_13_hours,
+  :pass_13_hours,
+]
+
+type OpeningSize = Int where 0 <= it <= 7
+type Steps = List<Step> where it.size <= 12
+
+test "the server agrees with a plain model of a ticket" (begun: OpeningSize, steps: Steps) {
+  set_time_limit(5m)
+  all_steps = opening[..begun] + steps
+  with_server(() => {
+    (bos, id, ann) = (quoted("bo", 500), take_in("ann"), confirmed("ann"))
+    (untouched, since) = (ticket(bos).body, checkpoint())
+    var model = Model {}
+    for step in all_steps {
+      expect send_step(step, id, ann) == model.take_step(step)
+
+      seen = ann.get("/tickets/{id}")
+      expect seen.text_at("status") == model.status
+      expect seen.int_at("estimate_cents") == model.total()
+      expect column(seen, "lines", "total_cents") == model.lines()
+      expect column(seen, "approvals", "total_cents") == model.approvals
+      expect becomes_true(20s, () => mailed_totals(since) == model.mailed)
+    }
+
+    wait(2s)
+    expect mailed_totals(since) == model.mailed and ticket(bos).body == untouched
+  })
+}
+
+fn mailed_totals(since: scenarios.Checkpoint) -> List<Int> {
+  notices_since(since).map(mail => {
+    amount = mail.header("subject").words().list()[2]
+    amount.replace(",", "").replace(".", "").to_int() else panic("the subject has an amount")
+  })
+}
+
 // ## Every route, and other writers
 
 test "the database refuses an edit by hand that breaks a rule" {
