@@ -865,6 +865,8 @@ test "the first release's tickets meet the rules that were added since" {
 }
 
 fn set_up_customer(name: Str) -> access_test.Customer {
+  // The draft comes first, since the test copies the first line that's added, and needs it to work.
+  _ = add_part(take_in(name), 1_000)
   (id, customer) = (quoted(name, 1_000), confirmed(name))
   _ = answer(customer, id, "approve", 1_000)
   path = "/tickets/{id}/lines/{add_part(id, 50).int_at("lines.1.id")}"
@@ -872,11 +874,11 @@ fn set_up_customer(name: Str) -> access_test.Customer {
   for work in ["wait-for-parts", "receive-parts", "start", "finish"] { _ = tell(id, work) }
   _ = answer(customer, quoted(name, 1_000), "decline", 1_000)
 
-  // One ticket is left paused, one quoted and one a draft.
+  // One ticket is left paused, and one quoted.
   paused = quoted(name, 1_000)
   _ = answer(customer, paused, "approve", 1_000)
   _ = add_part(paused, 1_000)
-  _ = (quoted(name, 1_000), add_part(take_in(name), 1_000))
+  _ = quoted(name, 1_000)
   _ = customer.get("/tickets?after={customer.get("/tickets?limit=1").text_at("next")}")
   access_test.Customer {
     people: [customer],
