@@ -104,17 +104,10 @@ pub Migrations is db.Schema {
       "new.email = (select email from ticket where id = new.ticket_id)",
     ),
     db_rules.on_update("approval_is_final", "approval", "false"),
-    db_rules.on_update("address_is_final", "ticket", "new.email = old.email"),
-
-    // An approval only goes when its whole ticket is erased.
-    db_rules.on_delete(
-      "approval_is_kept",
-      "approval",
-      "not exists (select 1 from ticket where id = old.ticket_id)",
-    ),
 
     // The numbers are unique, so this says that they're 1, 2, 3 and so on, all by the ticket's
-    // owner.
+    // owner. It comes before the next two, which would keep a ticket that breaks it from being
+    // repaired.
     db_rules.always(
       "approvals_are_in_order",
       "ticket",
@@ -123,6 +116,14 @@ pub Migrations is db.Schema {
         and not exists (select 1 from approval
           where ticket_id = ticket.id and (number < 1 or email <> ticket.email))
         """,
+    ),
+    db_rules.on_update("address_is_final", "ticket", "new.email = old.email"),
+
+    // An approval only goes when its whole ticket is erased.
+    db_rules.on_delete(
+      "approval_is_kept",
+      "approval",
+      "not exists (select 1 from ticket where id = old.ticket_id)",
     ),
     db.step(
       "check_waits_for_parts",
@@ -137,11 +138,6 @@ pub Migrations is db.Schema {
           add constraint storage_is_one_line check ((kind = 'storage') = (id = 0))
         """,
     ),
-    db_rules.on_update(
-      "storage_price_is_final",
-      "ticket",
-      "new.storage_cents_per_day = old.storage_cents_per_day",
-    ),
     db_rules.always(
       "storage_has_its_price",
       "ticket",
@@ -149,6 +145,11 @@ pub Migrations is db.Schema {
         not exists (select 1 from ticket_line
           where ticket_id = ticket.id and id = 0 and unit_cents <> ticket.storage_cents_per_day)
         """,
+    ),
+    db_rules.on_update(
+      "storage_price_is_final",
+      "ticket",
+      "new.storage_cents_per_day = old.storage_cents_per_day",
     ),
   ]
 }

@@ -24,10 +24,11 @@ const mechanic_token: Str = "the-mechanics-token-for-tests"
 fn with_server(scene: fn()) { with_database(database.Migrations.steps, [], scene) }
 
 // The server runs any migrations that come after `migrated`.
-fn with_database(migrated: [db.Step], inserts: [Sql], scene: fn()) {
+fn with_database(migrated: [db.Step], inserts: [Sql], autostart: Bool = true, scene: fn()) {
   test_db.run(
     main,
     migrated,
+    autostart,
     settings: [
       "MECHANIC_TOKENS=max:{mechanic_token}",
       "SMTP={mail_relay_address("smtp")}",
@@ -780,10 +781,10 @@ test "an edit by hand can't readdress a ticket, or rewrite its approvals" {
   with_server(() => {
     (id, draft) = (approved_twice(), take_in("bo"))
     before = ticket(id).body
-    for changed in [id, draft] {
-      expect by_hand(["update ticket set email = 'eve@example.com' where id = {changed}"])
-        .contains("address_is_final")
-    }
+    expect by_hand(["update ticket set email = 'eve@example.com' where id = {id}"])
+      .contains("approvals_are_in_order")
+    expect by_hand(["update ticket set email = 'eve@example.com' where id = {draft}"])
+      .contains("address_is_final")
 
     for number in [0, 4] {
       expect by_hand([
@@ -791,7 +792,7 @@ test "an edit by hand can't readdress a ticket, or rewrite its approvals" {
       ]).contains("approvals_are_in_order")
     }
 
-    expect by_hand(["delete from approval where number = 1"]).contains("approval_is_kept")
+    expect by_hand(["delete from approval where number = 1"]).contains("approvals_are_in_order")
 
     // Each of these would leave rows that agree with one another.
     expect by_hand([
@@ -841,6 +842,8 @@ test "a whole ticket can still be erased by hand" {
   })
 }
 
+const first_release = database.Migrations.steps[..15]
+
 // A ticket that was approved twice, and has waited two days for parts. It's one statement, since
 // the rules are checked after each.
 const first_release_rows: Sql = """
@@ -857,10 +860,23 @@ const first_release_rows: Sql = """
   """
 
 test "the first release's tickets meet the rules that were added since" {
-  with_database(database.Migrations.steps[..15], [first_release_rows], () => {
-    expect by_hand(["delete from approval where number = 1"]).contains("approval_is_kept")
+  with_database(first_release, [first_release_rows], () => {
+    expect by_hand(["delete from approval where number = 1"]).contains("approvals_are_in_order")
     expect tell(1, "receive-parts").int_at("estimate_cents") == 15_800
     expect tell(1, "start").text_at("status") == "in_progress"
+  })
+}
+
+test "a ticket that was readdressed by hand stops the upgrade, and can still be put right" {
+  with_database(first_release, [first_release_rows], autostart: false, () => {
+    expect by_hand(["update ticket set email = 'bo@example.com'"]) == "saved"
+    upgrade = scenarios.run_command("")
+    expect upgrade.exit_code == 2 and upgrade.stderr.contains("approvals_are_in_order")
+
+    expect by_hand(["update ticket set email = 'ann@example.com'"]) == "saved"
+    start([])  // This doesn't wait for the migrations.
+    expect becomes_true(30s, () => anonymous().get("/healthz").end is :status(200))
+    expect tell(1, "receive-parts").status() == 200
   })
 }
 
