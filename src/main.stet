@@ -24,6 +24,8 @@ import ./storage
 import ./tickets
 import ./workshop
 
+// ## Rules for every route and job
+
 // Apart from the library's own tables, only these write to the database. So once a ticket has been
 // taken in, the claims on `Repair.apply` cover every change to it.
 claim never uses Db.write except [workshop.take_in, changes.apply]
@@ -55,7 +57,7 @@ claim before Repair.apply(_, action, _) inside http.run_route, storage.add_day {
   if action is :work(_) { http.Call<access.Mechanic>.verified returned _ }
 }
 
-// A request only changes the ticket in its path.
+// A request only changes the ticket in its path. package.stet keeps storage days to their job.
 claim before changes.apply(_, id, action) inside http.run_route, storage.add_day {
   action is :add_storage_day
     or any http.has_read<Int>(_, name, sent) returned _ { name == "id" and sent == id }
@@ -83,6 +85,8 @@ claim before owned.Whole.for_staff(_, _) inside http.run_route {
 
 claim never uses owned.Whole.shared except [notices.deliver]
 claim never uses db.unchecked except [changes.apply]
+
+// ## The server
 
 fn add_routes(edit router: http.Router<Text>, mailer: Outbox, shop_url: Str) {
   from mailer, shop_url
