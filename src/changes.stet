@@ -36,7 +36,9 @@ pub fn add_storage_day(edit tx: Tx, id: Int) { apply(edit tx, id, :add_storage_d
 
 // Locks the ticket, and saves all that the action changes, or nothing if it's refused.
 fn apply(edit tx: Tx, id: Int, action: Action) {
+  // It's this ticket that's loaded, and a success means that the change was made.
   claim before db_group.key(values) { values.size == 1 and values[0] == "{id}" }
+  claim if succeeds { db_group.update returned _ }
 
   // If the change calls for mail, that's queued with it, for this ticket and its saved total.
   claim if succeeds {
