@@ -881,8 +881,6 @@ test "a ticket that was readdressed by hand stops the upgrade, and can still be 
 }
 
 fn set_up_customer(name: Str) -> access_test.Customer {
-  // The draft comes first, since the test copies the first line that's added, and needs it to work.
-  _ = add_part(take_in(name), 1_000)
   (id, customer) = (quoted(name, 1_000), confirmed(name))
   _ = answer(customer, id, "approve", 1_000)
   path = "/tickets/{id}/lines/{add_part(id, 50).int_at("lines.1.id")}"
@@ -890,11 +888,11 @@ fn set_up_customer(name: Str) -> access_test.Customer {
   for work in ["wait-for-parts", "receive-parts", "start", "finish"] { _ = tell(id, work) }
   _ = answer(customer, quoted(name, 1_000), "decline", 1_000)
 
-  // One ticket is left paused, and one quoted.
+  // One ticket is left paused, one quoted and one a draft.
   paused = quoted(name, 1_000)
   _ = answer(customer, paused, "approve", 1_000)
   _ = add_part(paused, 1_000)
-  _ = quoted(name, 1_000)
+  _ = (quoted(name, 1_000), add_part(take_in(name), 1_000))
   _ = customer.get("/tickets?after={customer.get("/tickets?limit=1").text_at("next")}")
   access_test.Customer {
     people: [customer],
@@ -912,10 +910,16 @@ fn set_up_customer(name: Str) -> access_test.Customer {
   }
 }
 
+// The access test copies the first line that's added, so that one's ticket has to stay open.
+fn set_up_with_open_ticket(name: Str) -> access_test.Customer {
+  _ = add_part(take_in(name), 1_000)
+  set_up_customer(name)
+}
+
 // This finds each route by itself, and fails if one customer can see or change another's data.
 test "each route keeps customers apart" {
   set_time_limit(5m)
-  access_test.run(with_server, set_up_customer)
+  access_test.run(with_server, set_up_with_open_ticket)
 }
 
 // Asks about Ann's ticket as strangers do, with its real total among their guesses. They also ask
