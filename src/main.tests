@@ -484,6 +484,22 @@ test "storage days pause a ticket, stop while it's paused, and go on once it's a
   })
 }
 
+test "parts that arrive just after an outage don't wipe out its storage days" {
+  with_server(() => {
+    (id, _) = in_progress()
+    _ = tell(id, "wait-for-parts")
+    since = checkpoint()
+    kill()
+    move_clock(day * 7)
+    start([])
+
+    received = tell(id, "receive-parts")
+    expect received.int_at("estimate_cents") == 11_200 and received.text_at("status") == "paused"
+    expect received.json_at("is_waiting_for_parts") == "false"
+    expect becomes_true(20s, () => has_notice(since, "the estimate is now 112.00."))
+  })
+}
+
 test "a ticket keeps its storage price, and a mechanic can waive the days but not edit them" {
   with_server(() => {
     (id, _) = in_progress()
