@@ -314,6 +314,12 @@ pub fn Repair.apply(edit self, action: Action, now: Moment) -> Bool {
       and days.unit_cents == was.ticket.storage_cents_per_day
   }
 
+  // No day is lost, however late the job is. Once one is due, the ticket's next change adds it.
+  claim if is_done and was.owes_storage(now) {
+    @lines.get(storage_id) is some(days)
+      and days.quantity == (was.lines.get(storage_id)?.quantity else 0) + 1
+  }
+
   // A ticket keeps the storage price that it was taken in at.
   claim @ticket.storage_cents_per_day == was.ticket.storage_cents_per_day
 
