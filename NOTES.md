@@ -17,7 +17,7 @@
 
 ## Other rules that a user would notice
 - A storage day is 24 full hours from when the wait began, or from the approval that resumed it. Part of a day is free.
-- Days that pass while the server is down are added when it's back, up to the one that pauses the ticket. Any that haven't been added when the wait ends are free. A day isn't added while it would take the estimate past its limit.
+- Days that pass while the server is down are added when it's back, before any other change to the ticket, up to the one that pauses it. A day isn't added while it would take the estimate past 1,000,000,000,000 cents.
 - All of a ticket's storage days are one line. A mechanic can remove it to waive them, but can't add or edit it.
 - An approval doesn't restart the work. A mechanic does.
 - A customer can see their ticket from the moment it's taken in, and can only answer while it's quoted or paused.

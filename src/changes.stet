@@ -17,8 +17,15 @@ fn tables(edit stored: Repair, edit group: db_group.Tables) {
 pub type Changed = http.Noted<db.NoNote, Int>
 
 pub fn by_mechanic(edit tx: Tx, _: Mechanic, id: Int, work: Work) -> Changed {
-  apply(edit tx, id, :work(work))
-  Changed { note: (), reply: id }
+  loop {
+    apply(edit tx, id, :work(work)) catch error.Error { code: "storage_day_first", .. } {
+      // The job hasn't got to this ticket yet, as after an outage.
+      apply(edit tx, id, :add_storage_day)
+      continue
+    }
+
+    return Changed { note: (), reply: id }
+  }
 }
 
 pub fn by_customer(
@@ -87,6 +94,7 @@ fn explain(refusal: Refusal) -> error.Error {
     :storage_is_automatic =>
       error.bad_request("Storage days are counted automatically.", code: "storage_is_automatic")
     :storage_not_due => error.conflict("No storage day is due.", code: "storage_not_due")
+    :storage_day_first => error.conflict("A storage day is due.", code: "storage_day_first")
     :too_many_lines => error.conflict("The ticket is full.", code: "too_many_lines")
     :estimate_too_large =>
       error.conflict("The estimate would be too large.", code: "estimate_too_large")

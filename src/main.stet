@@ -53,13 +53,13 @@ claim before Repair.apply(_, action, _) inside http.run_route, storage.add_day {
 }
 
 // Only a mechanic's request does work on a ticket.
-claim before Repair.apply(_, action, _) inside http.run_route, storage.add_day {
+claim before changes.apply(_, _, action) inside http.run_route, storage.add_day {
   if action is :work(_) { http.Call<access.Mechanic>.verified returned _ }
 }
 
-// A request only changes the ticket in its path. package.stet keeps storage days to their job.
-claim before changes.apply(_, id, action) inside http.run_route, storage.add_day {
-  action is :add_storage_day
+// A request only changes the ticket in its path, and the storage job the one that's due.
+claim before changes.apply(_, id, _) inside http.run_route, storage.add_day {
+  any storage.ticket_id(_) returned due { due == id }
     or any http.has_read<Int>(_, name, sent) returned _ { name == "id" and sent == id }
 }
 

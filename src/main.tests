@@ -500,6 +500,21 @@ test "parts that arrive just after an outage don't wipe out its storage days" {
   })
 }
 
+test "days that are waived just after an outage stay waived" {
+  with_server(() => {
+    (id, _) = in_progress()
+    _ = tell(id, "wait-for-parts")
+    pass(day)
+    kill()
+    move_clock(day)
+    start([])
+
+    expect mechanic().delete("/tickets/{id}/lines/0").status() == 200
+    wait(10s)
+    expect ticket(id).int_at("estimate_cents") == 10_000
+  })
+}
+
 test "a ticket keeps its storage price, and a mechanic can waive the days but not edit them" {
   with_server(() => {
     (id, _) = in_progress()

@@ -88,6 +88,7 @@ pub type Refusal =
   | waiting_for_parts
   | storage_is_automatic
   | storage_not_due
+  | storage_day_first
 
 // ## What's true of every ticket
 
@@ -261,7 +262,10 @@ pub fn Repair.apply(edit self, action: Action, now: Moment) -> Bool {
   }
 
   // Nothing else is refused without a reason either, and nothing that has one gets through.
-  claim if was.is_valid() and action is :work(work) { succeeds == was.allows(work) }
+  claim if was.is_valid() and action is :work(work) {
+    succeeds == (was.allows(work) and not was.owes_storage(now))
+  }
+
   claim if was.is_valid() and action is :add_storage_day { succeeds == was.owes_storage(now) }
 
   // Apart from a pause, the status is the one that was asked for.
@@ -361,6 +365,7 @@ pub fn Repair.apply(edit self, action: Action, now: Moment) -> Bool {
 
   asked_before = @ticket.total_to_answer()
   match action {
+    :work(_) if @can_add_storage_day(now) => fail Refusal.storage_day_first
     :work(work) => @do_work(work)
     :answer(answer) => @take_answer(answer, now)
     :add_storage_day => @add_storage_day(now)
@@ -445,15 +450,24 @@ fn Repair.take_answer(edit self, answer: Answer, now: Moment) {
   }
 }
 
+fn Repair.storage_days(self) -> Int { @lines.get(storage_id)?.quantity else 0 }
+
+// A day that the ticket has no room for mustn't hold up the work that would end its wait.
+fn Repair.can_add_storage_day(self, now: Moment) -> Bool {
+  @ticket.next_storage_at is some(due)
+    and due <= now
+    and Quantity.of(@storage_days() + 1) is not none
+    and Total.of(@ticket.estimate_cents + @ticket.storage_cents_per_day) is not none
+}
+
 fn Repair.add_storage_day(edit self, now: Moment) {
   due = @ticket.next_storage_at else fail Refusal.storage_not_due
   if now < due or @ticket.status.is_closed { fail Refusal.storage_not_due }
 
-  days = (@lines.get(storage_id)?.quantity else 0) + 1
   @lines[storage_id] = Line {
     kind: :storage,
     description: "Storage days",
-    quantity: Quantity.of(days) else fail Refusal.estimate_too_large,
+    quantity: Quantity.of(@storage_days() + 1) else fail Refusal.estimate_too_large,
     unit_cents: @ticket.storage_cents_per_day,
   }
 

@@ -20,6 +20,6 @@ pub fn run() {
 }
 
 // After an outage the next day is due already, so this runs again until it has caught up.
-fn add_day(_: Text, edit tx: Tx, id: Str) {
-  changes.add_storage_day(edit tx, id.to_int() else panic("a ticket's id is a number"))
-}
+fn add_day(_: Text, edit tx: Tx, key: Str) { changes.add_storage_day(edit tx, ticket_id(key)) }
+
+fn ticket_id(key: Str) -> Int { key.to_int() else panic("a ticket's id is a number") }
