@@ -586,6 +586,22 @@ test "a storage day and a part that come together both count" {
   })
 }
 
+test "a mechanic's change and the storage job don't deadlock" {
+  with_server(() => {
+    (id, _) = in_progress()
+    _ = tell(id, "wait-for-parts")
+    kill()
+    move_clock(day * 2)
+    since = checkpoint()
+    start([])
+
+    wait(each(0ms, 1ms, 2ms, 3ms, 5ms))
+    expect add_part(id, 100).int_at("estimate_cents") == 10_900
+    wait(2s)
+    expect not since.was_logged("deadlock")
+  })
+}
+
 // ## The server beside a plain model
 // The model is written from SPEC.md and NOTES.md, and shares no code with the server. It checks
 // what the proofs leave out: that each route asks for its own action, and what's saved and shown.
