@@ -1004,6 +1004,21 @@ test "nobody else can tell that Ann's price has risen, and paused her ticket" {
   })
 }
 
+const misspelled_ticket: Sql = """
+  insert into ticket (email, bike, problem, status)
+  values ('ann@example.com', 'Tourer', 'Gears', 'cancelled')
+  """
+
+test "a stranger's answer isn't affected by what the ticket holds" {
+  with_database(first_release, [misspelled_ticket], () => {
+    bo = confirmed("bo")
+    for decision in ["approve", "decline"] {
+      refused = answer(bo, 1, decision, 0)
+      expect refused.status() == 404 and refused.body == answer(bo, 999, decision, 0).body
+    }
+  })
+}
+
 test "no run of requests breaks a rule or gets a 500" (seed: request_search.Seed) {
   set_time_limit(5m)
   request_search.run(with_server, seed, set_up_customer, requests: 150)
