@@ -1,5 +1,6 @@
 // The one path by which a stored ticket changes.
 import error
+import sql
 import server/db { Tx }
 import server/db_group
 import server/http
@@ -40,6 +41,13 @@ pub fn by_customer(
 }
 
 pub fn add_storage_day(edit tx: Tx, id: Int) { apply(edit tx, id, :add_storage_day) }
+
+// Fails with 404 unless the ticket is one of these.
+fn lock(edit tx: Tx, tickets: sql.Writable<access.Tickets, any sql.Ownership>, id: Int) {
+  claim if succeeds { Tx.one<Int> returned some(_) }
+
+  _ = error.found(tx.one<Int>("select id from {tickets} where id = {id} for no key update"))
+}
 
 // Locks the ticket, and saves all that the action changes, or nothing if it's refused.
 fn apply(edit tx: Tx, id: Int, action: Action) {

@@ -63,6 +63,13 @@ claim before changes.apply(_, id, _) inside http.run_route, storage.add_day {
     or any http.has_read<Int>(_, name, sent) returned _ { name == "id" and sent == id }
 }
 
+// A change begins by locking its ticket's row, as the storage job does, so the two can't deadlock.
+// That only finds a row that the caller may reach, so a stranger's request gets no further.
+claim before changes.apply(_, id, _) inside http.run_route, storage.add_day {
+  any storage.ticket_id(_) returned due { due == id }
+    or any changes.lock(_, _, locked) returned _ { locked == id }
+}
+
 // Each change is made at a time that was read from the clock for it.
 claim before Repair.apply(_, _, now) inside changes.apply {
   any Clock.now returned time { time == now }
