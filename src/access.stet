@@ -72,8 +72,12 @@ Approvals is tables.OfParent {
   parent_column = "ticket_id"
 }
 
-pub fn tickets_to_add(mechanic: Mechanic) -> sql.Writable<Tickets, sql.Everyone> {
+pub fn tickets_of_shop(mechanic: Mechanic) -> sql.Writable<Tickets, sql.Everyone> {
   Tickets.whole().for_staff(mechanic)
+}
+
+pub fn tickets_of_customer(customer: Customer) -> sql.Writable<Tickets, sql.OneOwner> {
+  Tickets.writable(customer.owner)
 }
 
 // This gives no access by itself, but lets a job find the tickets that are due.

@@ -17,7 +17,8 @@ fn tables(edit stored: Repair, edit group: db_group.Tables) {
 // The id of the ticket that a route has changed, which is all that's kept for a repeated request.
 pub type Changed = http.Noted<db.NoNote, Int>
 
-pub fn by_mechanic(edit tx: Tx, _: Mechanic, id: Int, work: Work) -> Changed {
+pub fn by_mechanic(edit tx: Tx, mechanic: Mechanic, id: Int, work: Work) -> Changed {
+  lock(edit tx, access.tickets_of_shop(mechanic), id)
   loop {
     apply(edit tx, id, :work(work)) catch error.Error { code: "storage_day_first", .. } {
       // The job hasn't got to this ticket yet, as after an outage.
@@ -36,6 +37,7 @@ pub fn by_customer(
   decision: Decision,
   shown_cents: Int,
 ) -> Changed {
+  lock(edit tx, access.tickets_of_customer(customer), id)
   apply(edit tx, id, :answer(Answer { email: customer.owner.id, decision, shown_cents }))
   Changed { note: (), reply: id }
 }

@@ -76,8 +76,12 @@ claim before Repair.apply(_, _, now) inside changes.apply {
 }
 
 // A statement only reaches the rows that it's given. A request gets those of its caller's own
-// address, unless it's a mechanic's. Only the mail job, and a change, look at anyone's.
+// address, unless it's a mechanic's. Only the jobs look at anyone's.
 claim before tables.OfMember.readable(member, _) inside http.run_route {
+  any http.SignedIn<Text>.owner(_) returned caller { caller.id == member.id }
+}
+
+claim before tables.OfMember.writable(member, _) inside http.run_route {
   any http.SignedIn<Text>.owner(_) returned caller { caller.id == member.id }
 }
 

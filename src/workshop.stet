@@ -41,7 +41,7 @@ data NewTicket is Json { email: Text, bike: Description, problem: Problem }
 fn take_in(mechanic: Mechanic, edit tx: Tx, new: NewTicket) -> Changed {
   tariff = settings.Given<Tariff>.get()
   id = row.required(tx.execute_one<Int>("""
-    insert into {access.tickets_to_add(mechanic)} (email, bike, problem, storage_cents_per_day)
+    insert into {access.tickets_of_shop(mechanic)} (email, bike, problem, storage_cents_per_day)
     values ({address.normalize(new.email)}, {new.bike}, {new.problem}, {tariff.cents_per_day})
     returning id
     """))
