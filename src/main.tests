@@ -423,6 +423,21 @@ test "after an outage and a crash, only the total that awaits an answer is maile
   })
 }
 
+test "a pause is still mailed if the mailbox was full at first" {
+  with_server(() => {
+    (id, _) = in_progress()
+    wait(2s)
+    set_peer("smtp", :status(552))
+    _ = add_part(id, 5_000)
+    wait(5s)
+
+    set_peer("smtp", :ok)
+    since = checkpoint()
+    pass(day)
+    expect has_notice(since, "the estimate is now 150.00.")
+  })
+}
+
 test "whatever fails, a retried price rise counts once, pauses the ticket and is mailed" {
   set_time_limit(5m)
   with_server(() => {
