@@ -438,6 +438,21 @@ test "a pause is still mailed if the mailbox was full at first" {
   })
 }
 
+test "whatever the relay says at first, a total that awaits an answer is mailed once it can be" {
+  with_server(() => {
+    replies: List<scenarios.PeerResponse> =
+      [421, 450, 451, 452, 500, 535, 550, 551, 552, 553, 554].map(code => :status(code))
+    set_peer("smtp", each(replies + [:drop, :stall, :down]))
+    _ = quoted("ann", 10_000)
+    wait(2s)
+
+    set_peer("smtp", :ok)
+    since = checkpoint()
+    move_clock(day)
+    expect becomes_true(2m, () => has_notice(since, "Our estimate for your bike is 100.00."))
+  })
+}
+
 test "whatever fails, a retried price rise counts once, pauses the ticket and is mailed" {
   set_time_limit(5m)
   with_server(() => {
