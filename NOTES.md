@@ -23,7 +23,7 @@
 - A customer can see their ticket from the moment it's taken in, and can only answer while it's quoted or paused.
 - A ticket's address can't be changed. If it was mistyped, cancel the ticket and take the bike in again.
 - Addresses are ASCII, with a domain name that has a dot in it, and case doesn't matter. Anyone can confirm their own address, with or without a ticket, and after five codes has to wait 12 minutes for each further one.
-- Mail isn't sent for a total that has already been answered or replaced. It's retried for 30 days unless the relay rejects it, may arrive twice, and names no currency.
+- Mail isn't sent for a total that has already been answered or replaced. It's retried for at least 30 days, and every 6 hours if the relay rejects it, which only the log shows. It may arrive twice, and names no currency.
 - A ticket has up to 200 labor and parts lines, each of 1 to 100,000 units at 0 to 100,000,000 cents, and its estimate is at most 1,000,000,000,000 cents. There are no discounts. A bike or a line is described in up to 200 characters, and a problem in up to 4,000.
 - Tickets and lines are numbered across the whole shop, so a customer can tell from their own how many others there have been, but nothing about them.
 - No route deletes a ticket. To erase one by hand, delete its approvals, its lines and the ticket in one transaction.

@@ -4,6 +4,7 @@ import server/auth
 import server/db
 import server/email_codes
 import server/http { Anyone, NoLimit, Request, Response }
+import server/jobs
 import server/members_sql
 import server/rate
 import server/session
@@ -22,7 +23,7 @@ pub fn add_routes(edit router: http.Router<Text>) {
 
 pub fn mail_codes(outbox: Outbox) {
   email_codes.send_codes(codes, (to, code) => {
-    outbox.send(
+    verdict = outbox.send(
       to,
       "Your code for your bike repair",
       """
@@ -32,6 +33,8 @@ pub fn mail_codes(outbox: Outbox) {
         If you didn't ask for it, ignore this mail.
         """,
     )
+
+    jobs.require_sent(verdict)
   })
 }
 

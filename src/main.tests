@@ -449,7 +449,23 @@ test "whatever the relay says at first, a total that awaits an answer is mailed 
     set_peer("smtp", :ok)
     since = checkpoint()
     move_clock(day)
-    expect becomes_true(2m, () => has_notice(since, "Our estimate for your bike is 100.00."))
+
+    // A relay that stalls once it has the mail is given ten minutes to confirm it.
+    expect becomes_true(12m, () => has_notice(since, "Our estimate for your bike is 100.00."))
+  })
+}
+
+test "a mail that's always rejected is tried every 6 hours, for 30 days" {
+  with_server(() => {
+    set_peer("smtp", :status(550))
+    (since, id) = (checkpoint(), quoted("ann", 10_000))
+    tries = "the mail for ticket {id} will be tried again"
+    for (time, expected) in [(0h, 1), (5h, 1), (1h, 2), (day * 29, 3), (day, 3)] {
+      pass(time)
+      expect since.log_lines().count(logged => logged.contains(tries)) == expected
+    }
+
+    expect test_db.rows("select status from st_jobs") == [[some("given_up")]]
   })
 }
 

@@ -5,6 +5,7 @@ import smtp
 import server/db { Tx }
 import server/jobs
 import server/jobs_sql
+import server/mail
 import ./access
 import ./outbox { Outbox }
 import ./views { TicketView }
@@ -25,9 +26,11 @@ pub fn queue(edit tx: Tx, ticket_id: Int, total_cents: Int) {
   Notices {}.add(edit tx, "{ticket_id}", Notice { ticket_id, total_cents })
 }
 
+// A ticket can wait a long time for its customer, so a late mail is still of use.
+const keep_trying_for = 720h
+
 pub fn deliver(mailer: Outbox, shop_url: Str) {
-  // A ticket can wait a long time for its customer, so a late mail is still of use.
-  options = jobs.Options { give_up: :after(720h), max_concurrent_per_owner: 1 }
+  options = jobs.Options { give_up: :after(keep_trying_for), max_concurrent_per_owner: 1 }
   Notices {}.run_calls(
     :one_peer,
     (_: Text, job: jobs.Job<Notice>) => send(mailer, shop_url, job),
@@ -43,9 +46,9 @@ fn send(mailer: Outbox, shop_url: Str, job: jobs.Job<Notice>) {
     }
   }
 
-  // The job only ends without a mail if the ticket has moved on.
+  // The job only succeeds if the relay has taken the mail, or the ticket has moved on.
   claim if succeeds {
-    Outbox.send returned _ or any views.find(_, _, id) returned some(view) {
+    mail.try_send_smtp returned :done(_) or any views.find(_, _, id) returned some(view) {
       id == job.value.ticket_id
         and (view.summary.value.status is not :quoted | :paused
           or view.summary.value.estimate_cents != job.value.total_cents)
@@ -62,7 +65,15 @@ fn send(mailer: Outbox, shop_url: Str, job: jobs.Job<Notice>) {
 
   to = smtp.Address.parse(ticket.email) else panic("an address is checked before it's stored")
   subject = "Please approve {money(ticket.estimate_cents)} for bike repair {ticket.id}"
-  mailer.send(to, subject, wording(view, shop_url), key: job.idempotency_key)
+  verdict = mailer.send(to, subject, wording(view, shop_url), key: job.idempotency_key)
+
+  // A full mailbox or a sending limit can look just like a bad address.
+  if verdict is :give_up(refusal, _) and Clock.now() < job.added_at + keep_trying_for {
+    Log.line("the mail for ticket {ticket.id} will be tried again in 6 hours: {refusal}")
+    fail jobs.again_in(6h)
+  }
+
+  jobs.require_sent(verdict)
 }
 
 fn wording(view: TicketView, shop_url: Str) -> Text {

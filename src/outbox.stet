@@ -1,7 +1,7 @@
 // Sends the shop's mail to one customer at a time.
+import error
 import settings
 import smtp
-import server/jobs
 import server/mail
 
 pub type Outbox { relay: mail.Relay, sender: smtp.Mailbox }
@@ -16,7 +16,13 @@ pub fn from_settings() -> Outbox {
 }
 
 // Makes one try, for a job that repeats it. Mailboxes may hide a second mail with the same `key`.
-pub fn Outbox.send(self, to: smtp.Address, subject: Str, text: Str, key: Str = "") {
+pub fn Outbox.send(
+  self,
+  to: smtp.Address,
+  subject: Str,
+  text: Str,
+  key: Str = "",
+) -> error.Verdict<Text> {
   message = smtp.Mail {
     sender: @sender,
     to: [smtp.Mailbox { name: "", address: to }],
@@ -24,5 +30,5 @@ pub fn Outbox.send(self, to: smtp.Address, subject: Str, text: Str, key: Str = "
     text,
   }
 
-  jobs.require_sent(mail.try_send_smtp(@relay, key, message))
+  mail.try_send_smtp(@relay, key, message)
 }
