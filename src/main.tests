@@ -935,6 +935,17 @@ test "a whole ticket can still be erased by hand" {
   })
 }
 
+test "an erased ticket's mail is dropped" {
+  with_server(() => {
+    set_peer("smtp", :down)
+    _ = quoted("ann", 10_000)
+    wait(2s)
+    expect by_hand(["delete from ticket_line", "delete from ticket"]) == "saved"
+    set_peer("smtp", :ok)
+    expect becomes_true(1m, () => test_db.rows("select status from st_jobs").is_empty())
+  })
+}
+
 const first_release = database.Migrations.steps[..15]
 
 // A ticket that was approved twice, and has waited two days for parts. It's one statement, since
