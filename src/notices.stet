@@ -55,6 +55,9 @@ fn send(mailer: Outbox, shop_url: Str, job: jobs.Job<Notice>) {
     }
   }
 
+  // It isn't tried again if there's nothing to mail.
+  claim if fails { not db.snapshot<TicketView?> returned _ or Outbox.send called }
+
   view = error.found(
     db.snapshot(tx => views.find(edit tx, access.visible_to_notices(), job.value.ticket_id))
   )
