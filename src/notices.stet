@@ -1,5 +1,4 @@
 // Mail that asks a customer to approve or decline a total.
-import error
 import json { Json }
 import smtp
 import server/db { Tx }
@@ -46,26 +45,23 @@ fn send(mailer: Outbox, shop_url: Str, job: jobs.Job<Notice>) {
     }
   }
 
-  // The job only succeeds if the relay has taken the mail, or the ticket has moved on.
+  // The job only succeeds if the relay has taken the mail, or the ticket has moved on or is gone.
   claim if succeeds {
-    mail.try_send_smtp returned :done(_) or any views.find(_, _, id) returned some(view) {
+    mail.try_send_smtp returned :done(_) or any views.find(_, _, id) returned found {
       id == job.value.ticket_id
-        and (view.summary.value.status is not :quoted | :paused
-          or view.summary.value.estimate_cents != job.value.total_cents)
+        and not (found is some(view)
+          and view.summary.value.status is :quoted | :paused
+          and view.summary.value.estimate_cents == job.value.total_cents)
     }
   }
 
   // It isn't tried again if there's nothing to mail.
-  claim if fails { not db.snapshot<TicketView?> returned _ or Outbox.send called }
+  claim if fails {
+    not db.snapshot<TicketView?> returned _ or Outbox.send called
+  }
 
-  view = error.found(
-    db.snapshot(tx => views.find(edit tx, access.visible_to_notices(), job.value.ticket_id))
-  )
+  view = find_unanswered(job.value) else return
   ticket = view.summary.value
-
-  // Either it has been settled, or a later job has the new total.
-  if not ticket.status.awaits_answer or ticket.estimate_cents != job.value.total_cents { return }
-
   to = smtp.Address.parse(ticket.email) else panic("an address is checked before it's stored")
   subject = "Please approve {money(ticket.estimate_cents)} for bike repair {ticket.id}"
   verdict = mailer.send(to, subject, wording(view, shop_url), key: job.idempotency_key)
@@ -77,6 +73,14 @@ fn send(mailer: Outbox, shop_url: Str, job: jobs.Job<Notice>) {
   }
 
   jobs.require_sent(verdict)
+}
+
+// It's none if the ticket has been settled or erased, or if a later job has a new total.
+fn find_unanswered(notice: Notice) -> TicketView? {
+  view = try db.snapshot(tx => views.find(edit tx, access.visible_to_notices(), notice.ticket_id))
+  ticket = view.summary.value
+  if not ticket.status.awaits_answer or ticket.estimate_cents != notice.total_cents { return none }
+  view
 }
 
 fn wording(view: TicketView, shop_url: Str) -> Text {
