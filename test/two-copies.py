@@ -1,17 +1,76 @@
 #!/usr/bin/env python3
-"""Runs two copies of the built server on one database, and races them to fill the largest ticket."""
-import json, os, re, subprocess, time, urllib.error, urllib.request
+"""Runs two copies of the built server on one database, with a mail relay that speaks real TLS."""
+import email.policy, json, os, re, socketserver, ssl, subprocess, threading, time, urllib.error, urllib.request
 from concurrent.futures import ThreadPoolExecutor
 
 MECHANIC = "a-mechanics-token-for-this-script"
 PORTS = [int(os.environ["PORT"]) + copy for copy in range(2)]
+RELAY_PORT = PORTS[-1] + 1
 SETTINGS = {
     "MECHANIC_TOKENS": f"max:{MECHANIC}",
-    "SMTP": "log",
+    "SMTP": f"127.0.0.1:{RELAY_PORT}",
+    "SSL_CERT_FILE": os.path.abspath("ca.pem"),
     "MAIL_FROM": "shop@example.com",
     "SHOP_URL": "https://shop.example.com/repairs",
     "STORAGE_CENTS_PER_DAY": "200",
 }
+
+
+def make_certificate():
+    new = "openssl req -x509 -days 2 -nodes -newkey rsa:2048"
+    for command in [
+        f"{new} -subj /CN=ca -keyout ca.key -out ca.pem",
+        f"{new} -subj /CN=relay -keyout relay.key -out relay.pem -CA ca.pem -CAkey ca.key"
+        " -addext subjectAltName=IP:127.0.0.1 -addext basicConstraints=CA:FALSE",
+    ]:
+        subprocess.run(command.split(), check=True, capture_output=True)
+    context = ssl.SSLContext(ssl.PROTOCOL_TLS_SERVER)
+    context.load_cert_chain("relay.pem", "relay.key")
+    return context
+
+
+tls = make_certificate()
+mails = []
+
+# The next connection waits at this barrier three times: as it opens, to be let go, and as it ends.
+holds = []
+
+
+class Relay(socketserver.BaseRequestHandler):
+    def handle(self):
+        hold = holds.pop() if holds else None
+        if hold:
+            hold.wait()
+            hold.wait()
+        try:
+            self.talk(self.request.makefile("rwb"))
+        except OSError:
+            pass  # The server hangs up on a mail that it withdraws.
+        if hold:
+            hold.wait()
+
+    def talk(self, stream):
+        def say(reply):
+            stream.write(reply + b"\r\n")
+            stream.flush()
+
+        say(b"220 ready")
+        while command := stream.readline():
+            if command == b"STARTTLS\r\n":
+                say(b"220 go on")
+                stream = tls.wrap_socket(self.request, server_side=True).makefile("rwb")
+            elif command == b"DATA\r\n":
+                say(b"354 go on")
+                content = b""
+                while (line := stream.readline()) != b".\r\n":
+                    if not line:
+                        return
+                    content += line
+                mail = email.message_from_bytes(content, policy=email.policy.default)
+                mails.append(f"{mail['subject']}\n{mail.get_content()}")
+                say(b"250 taken")
+            else:
+                say(b"250-relay\r\n250 STARTTLS" if command.startswith(b"EHLO") else b"250 ok")
 
 
 def call(method, path, body=None, token=MECHANIC, copy=0):
@@ -33,24 +92,53 @@ def ok(*arguments, **options):
     return reply
 
 
-def logged(pattern):
-    for _ in range(300):
-        with open("log") as log:
-            if found := re.search(pattern, log.read()):
-                return found
+def mailed(pattern):
+    for _ in range(600):
+        if found := re.search(pattern, "\n".join(mails)):
+            return found
         time.sleep(0.1)
-    raise AssertionError(f"nothing like {pattern} was logged")
+    raise AssertionError(f"nothing like {pattern} was mailed")
 
 
-def play():
+def sign_in():
+    ok("POST", "/codes", {"email": "ann@example.com"}, token=None)
+    code = mailed(r"Your code is ([\w-]+)")[1]
+    return ok("POST", "/session", {"email": "ann@example.com", "code": code}, token=None, copy=1)["token"]
+
+
+def change_while_the_relay_is_slow(ann):
+    def part(cents):
+        return {"kind": "part", "description": "Chain", "unit_cents": cents}
+
+    for action, body, token, totals in [
+        ("lines", part(1_000), MECHANIC, ["160.00"]),
+        ("lines", part(0), MECHANIC, ["150.00"]),
+        ("approve", {"total_cents": 15_000}, ann, []),
+        ("decline", {"total_cents": 15_000}, ann, []),
+        ("cancel", None, MECHANIC, []),
+    ]:
+        id = ok("POST", "/tickets", {"email": "ann@example.com", "bike": "Tourer", "problem": "Gears"})["id"]
+        ok("POST", f"/tickets/{id}/lines", part(15_000))
+        hold = threading.Barrier(2, timeout=60)
+        holds.append(hold)
+        ok("POST", f"/tickets/{id}/quote")
+        hold.wait()
+        ok("POST", f"/tickets/{id}/{action}", body, token=token, copy=1)
+        hold.wait()
+        hold.wait()
+
+        for total in totals:
+            mailed(f"Please approve {total} for bike repair {id}\n")
+        sent = re.findall(f"Please approve (.*) for bike repair {id}\n", "\n".join(mails))
+        assert sent == totals, (action, sent)
+
+
+def race_to_fill_the_largest_ticket(ann):
     new = {"email": "ann@example.com", "bike": "🚲" * 200, "problem": "🔧" * 4000}
     path = f"/tickets/{ok('POST', '/tickets', new)['id']}"
     ok("POST", f"{path}/lines", {"kind": "labor", "description": "Service", "unit_cents": 10_000})
     ok("POST", f"{path}/quote")
 
-    ok("POST", "/codes", {"email": "ann@example.com"}, token=None)
-    code = logged(r"Your code is ([\w-]+)")[1]
-    ann = ok("POST", "/session", {"email": "ann@example.com", "code": code}, token=None, copy=1)["token"]
     ok("POST", f"{path}/approve", {"total_cents": 10_000}, token=ann)
     for work in ["wait-for-parts", "receive-parts", "start"]:
         ok("POST", f"{path}/{work}")
@@ -64,7 +152,7 @@ def play():
     ticket = ok("GET", path, token=ann, copy=1)
     assert ticket["status"] == "paused" and len(ticket["lines"]) == 200
     assert ticket["estimate_cents"] == sum(line["total_cents"] for line in ticket["lines"]) == total
-    logged(r"Please approve 9,950,000,100\.00")
+    mailed(r"Please approve 9,950,000,100\.00")
 
     with ThreadPoolExecutor(8) as pool:
         approve = lambda i: call("POST", f"{path}/approve", {"total_cents": total}, token=ann, copy=i % 2)[0]
@@ -76,6 +164,11 @@ def play():
     assert [approval["total_cents"] for approval in ticket["approvals"]] == [10_000, total]
 
 
+socketserver.ThreadingTCPServer.allow_reuse_address = True
+relay = socketserver.ThreadingTCPServer(("127.0.0.1", RELAY_PORT), Relay)
+relay.daemon_threads = True
+threading.Thread(target=relay.serve_forever, daemon=True).start()
+
 servers = []
 try:
     for port in PORTS:
@@ -83,7 +176,9 @@ try:
         server = subprocess.Popen([os.environ["PROGRAM"]], env=settings, stdout=subprocess.PIPE, stderr=open("log", "a"))
         servers.append(server)
         assert server.stdout.readline().startswith(b"ready"), open("log").read()
-    play()
+    ann = sign_in()
+    change_while_the_relay_is_slow(ann)
+    race_to_fill_the_largest_ticket(ann)
 finally:
     for server in servers:
         server.terminate()
