@@ -55,6 +55,9 @@ fn send(mailer: Outbox, shop_url: Str, job: jobs.Job<Notice>) {
     }
   }
 
+  // A notice is never handed over in a way that can't be withdrawn while the relay is slow.
+  claim never uses mail.try_send_smtp
+
   // It isn't tried again if there's nothing to mail.
   claim if fails {
     not db.snapshot<TicketView?> returned _ or Outbox.send called
