@@ -39,7 +39,7 @@ pub fn deliver(mailer: Outbox, shop_url: Str) {
 
 fn send(mailer: Outbox, shop_url: Str, job: jobs.Job<Notice>) {
   // A ticket is only ever mailed to its own address.
-  claim before Outbox.send(_, to, _, text, _) {
+  claim before Outbox.send_if(_, to, _, text, _, _) {
     any wording(view, _) returned written {
       written == text and smtp.Address.parse(view.summary.value.email) == to
     }
@@ -47,7 +47,7 @@ fn send(mailer: Outbox, shop_url: Str, job: jobs.Job<Notice>) {
 
   // The job only succeeds if the relay has taken the mail, or the ticket has moved on or is gone.
   claim if succeeds {
-    mail.try_send_smtp returned :done(_) or any views.find(_, _, id) returned found {
+    mail.try_send_smtp_if returned :done(_) or any views.find(_, _, id) returned found {
       id == job.value.ticket_id
         and not (found is some(view)
           and view.summary.value.status is :quoted | :paused
@@ -60,14 +60,18 @@ fn send(mailer: Outbox, shop_url: Str, job: jobs.Job<Notice>) {
 
   // It isn't tried again if there's nothing to mail.
   claim if fails {
-    not db.snapshot<TicketView?> returned _ or Outbox.send called
+    not db.snapshot<TicketView?> returned _ or Outbox.send_if called
   }
 
   view = find_unanswered(job.value) else return
   ticket = view.summary.value
   to = smtp.Address.parse(ticket.email) else panic("an address is checked before it's stored")
   subject = "Please approve {money(ticket.estimate_cents)} for bike repair {ticket.id}"
-  verdict = mailer.send(to, subject, wording(view, shop_url), key: job.idempotency_key)
+
+  // If this withdraws the mail, the job's next try finds that it has nothing to do.
+  verdict = mailer.send_if(to, subject, wording(view, shop_url), job.idempotency_key, () => {
+    find_unanswered(job.value) is not none
+  })
 
   // A full mailbox or a sending limit can look just like a bad address.
   if verdict is :give_up(refusal, _) and Clock.now() < job.added_at + keep_trying_for {

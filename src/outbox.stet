@@ -15,20 +15,24 @@ pub fn from_settings() -> Outbox {
   Outbox { relay, sender: smtp.Mailbox { name: "", address } }
 }
 
-// Makes one try, for a job that repeats it. Mailboxes may hide a second mail with the same `key`.
-pub fn Outbox.send(
+// Makes one try, for a job that repeats it.
+pub fn Outbox.send(self, to: smtp.Address, subject: Str, text: Str) -> error.Verdict<Text> {
+  mail.try_send_smtp(@relay, "", @message(to, subject, text))
+}
+
+// Like `send`, but asks `is_wanted` at the last moment, and withdraws the mail if it isn't.
+// Mailboxes may hide a second mail with the same `key`.
+pub fn Outbox.send_if(
   self,
   to: smtp.Address,
   subject: Str,
   text: Str,
-  key: Str = "",
+  key: Str,
+  is_wanted: fn() -> Bool fails error.Error,
 ) -> error.Verdict<Text> {
-  message = smtp.Mail {
-    sender: @sender,
-    to: [smtp.Mailbox { name: "", address: to }],
-    subject,
-    text,
-  }
+  mail.try_send_smtp_if(@relay, key, @message(to, subject, text), is_wanted)
+}
 
-  mail.try_send_smtp(@relay, key, message)
+fn Outbox.message(self, to: smtp.Address, subject: Str, text: Str) -> smtp.Mail {
+  smtp.Mail { sender: @sender, to: [smtp.Mailbox { name: "", address: to }], subject, text }
 }
