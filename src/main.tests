@@ -926,6 +926,15 @@ test "an edit by hand can't break the rules of a wait for parts" {
   })
 }
 
+test "a status that's misspelled by hand can't break the list of tickets" {
+  with_server(() => {
+    _ = quoted("ann", 10_000)
+    outcome = by_hand(["update ticket set status = 'cancelled'"])
+    expect mechanic().get("/tickets").status() == 200
+    expect outcome.contains("status_is_known")
+  })
+}
+
 test "a whole ticket can still be erased by hand" {
   with_server(() => {
     id = approved_twice()
