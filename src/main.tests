@@ -935,6 +935,73 @@ test "a status that's misspelled by hand can't break the list of tickets" {
   })
 }
 
+// Makes an edit by hand to a new ticket, and returns whether Postgres took it. If it did, the
+// server has to be able to go on with that ticket.
+fn survives(edit_of: fn(Int) -> List<sql.Statement>) -> Bool {
+  id = take_in("ann")
+  if by_hand(edit_of(id)) != "saved" { return false }
+  expect mechanic().get("/tickets").status() == 200 and ticket(id).status() == 200
+  expect tell(id, "cancel").status() == 200
+  true
+}
+
+fn line_by_hand(id: Int, kind: Str, quantity: Int, unit_cents: Int) -> List<sql.Statement> {
+  [
+    "insert into ticket_line values ({id}, 1, {kind}, 'Bell', {quantity}, {unit_cents})",
+    "update ticket set estimate_cents = {quantity * unit_cents} where id = {id}",
+  ]
+}
+
+fn approval_by_hand(id: Int, total_cents: Int, time: Str = "2027-01-01") -> List<sql.Statement> {
+  [
+    "insert into approval values ({id}, 1, 'ann@example.com', {total_cents}, {time}::text::timestamptz)",
+    "update ticket set approved_cents = {total_cents} where id = {id}",
+  ]
+}
+
+test "Postgres only takes values that the server can read" {
+  with_server(() => {
+    for status in ["quoted", "Quoted", "in progress", ""] {
+      expect survives(id => ["update ticket set status = {status} where id = {id}"])
+        == (status == "quoted")
+    }
+
+    for kind in ["labor", "labour", ""] {
+      expect survives(id => line_by_hand(id, kind, 1, 1)) == (kind == "labor")
+    }
+
+    for quantity in [0, 1, 10_000, 10_001, 100_000, 100_001] {
+      for cents in [-1, 0, 100_000_000, 100_000_001] {
+        expect survives(id => line_by_hand(id, "part", quantity, cents))
+          == (1 <= quantity <= 100_000
+            and 0 <= cents <= 100_000_000
+            and quantity * cents <= 1_000_000_000_000)
+      }
+    }
+
+    for cents in [-1, 0, 100_000_000, 100_000_001, 1_000_000_000_000, 1_000_000_000_001] {
+      expect survives(id => approval_by_hand(id, cents)) == (0 <= cents <= 1_000_000_000_000)
+      expect survives(id => [
+        "delete from ticket where id = {id}",
+        "insert into ticket (id, email, bike, problem, storage_cents_per_day) values ({id}, 'ann@example.com', 'Tourer', 'Gears', {cents})",
+      ]) == (0 <= cents <= 100_000_000)
+    }
+
+    for time in ["2030-01-01", "infinity", "-infinity"] {
+      is_real = time == "2030-01-01"
+      expect survives(id => approval_by_hand(id, 0, time)) == is_real
+      expect survives(id => [
+        "update ticket set taken_in_at = {time}::text::timestamptz where id = {id}",
+      ]) == is_real
+      expect survives(
+        id => approval_by_hand(id, 0) + [
+          "update ticket set status = 'approved', is_waiting_for_parts = true, next_storage_at = {time}::text::timestamptz where id = {id}",
+        ]
+      ) == is_real
+    }
+  })
+}
+
 test "a whole ticket can still be erased by hand" {
   with_server(() => {
     id = approved_twice()
