@@ -151,5 +151,36 @@ pub Migrations is db.Schema {
       "ticket",
       "new.storage_cents_per_day = old.storage_cents_per_day",
     ),
+
+    // The server can't read a row with any other value. These are `not valid`, which leaves stored
+    // rows unchecked, because an approval or a price that broke one couldn't be repaired.
+    db.step(
+      "check_ticket_values",
+      """
+        alter table ticket
+          add constraint status_is_known check (status in ('draft', 'quoted', 'approved',
+            'in_progress', 'paused', 'finished', 'declined', 'canceled')) not valid,
+          add constraint ticket_is_in_range check (
+            estimate_cents between 0 and 1000000000000
+            and storage_cents_per_day between 0 and 100000000
+            and isfinite(taken_in_at) and isfinite(next_storage_at)) not valid
+        """,
+    ).ignorable(),
+    db.step(
+      "check_line_values",
+      """
+        alter table ticket_line
+          add constraint kind_is_known check (kind in ('labor', 'part', 'storage')) not valid,
+          add constraint line_is_in_range check (
+            quantity between 1 and 100000 and unit_cents between 0 and 100000000) not valid
+        """,
+    ).ignorable(),
+    db.step(
+      "check_approval_values",
+      """
+        alter table approval add constraint approval_is_in_range check (
+          total_cents between 0 and 1000000000000 and isfinite(approved_at)) not valid
+        """,
+    ).ignorable(),
   ]
 }
