@@ -57,6 +57,9 @@ fn apply(edit tx: Tx, id: Int, action: Action) {
   claim before db_group.key(values) { values.size == 1 and values[0] == "{id}" }
   claim if succeeds { db_group.update returned _ }
 
+  // Nothing is written here but the group, and the library's own tables.
+  claim never uses db.Db.write except [db_group.update]
+
   // If the change calls for mail, that's queued with it, for this ticket and its saved total.
   claim if succeeds {
     after db_group.update<Repair, Bool> returned (true, saved) {

@@ -22,6 +22,8 @@ Notices is jobs_sql.Queue<Text> {
 
 // The job is saved with the change that calls for it, so neither is kept without the other.
 pub fn queue(edit tx: Tx, ticket_id: Int, total_cents: Int) {
+  claim if succeeds { jobs_sql.Queue.add returned _ }
+
   Notices {}.add(edit tx, "{ticket_id}", Notice { ticket_id, total_cents })
 }
 
@@ -38,7 +40,16 @@ pub fn deliver(mailer: Outbox, shop_url: Str) {
 }
 
 fn send(mailer: Outbox, shop_url: Str, job: jobs.Job<Notice>) {
-  // A ticket is only ever mailed to its own address.
+  // Only this job's ticket is mailed, to its own address, and only if it awaited this job's total.
+  claim before wording(view, _) {
+    any views.find(_, _, id) returned some(found) {
+      id == job.value.ticket_id
+        and identical(found, view)
+        and view.summary.value.status is :quoted | :paused
+        and view.summary.value.estimate_cents == job.value.total_cents
+    }
+  }
+
   claim before Outbox.send_if(_, to, _, text, _, _) {
     any wording(view, _) returned written {
       written == text and smtp.Address.parse(view.summary.value.email) == to

@@ -30,9 +30,21 @@ pub fn Outbox.send_if(
   key: Str,
   is_wanted: fn() -> Bool fails error.Error,
 ) -> error.Verdict<Text> {
+  claim before mail.try_send_smtp_if(_, _, sent, _, _, _) {
+    any Outbox.message(_, named, _, written) returned made {
+      identical(made, sent) and named == to and written == text
+    }
+  }
+
   mail.try_send_smtp_if(@relay, key, @message(to, subject, text), is_wanted)
 }
 
 fn Outbox.message(self, to: smtp.Address, subject: Str, text: Str) -> smtp.Mail {
+  claim result.to.size == 1
+    and result.to[0].address == to
+    and result.cc.is_empty()
+    and result.bcc.is_empty()
+  claim result.subject == subject and result.text == text
+
   smtp.Mail { sender: @sender, to: [smtp.Mailbox { name: "", address: to }], subject, text }
 }
