@@ -72,6 +72,14 @@ Approvals is tables.OfParent {
   parent_column = "ticket_id"
 }
 
+pub type Offers {}
+
+Offers is tables.OfParent {
+  Parent = Tickets
+  name = "offer"
+  parent_column = "ticket_id"
+}
+
 pub fn tickets_of_shop(mechanic: Mechanic) -> sql.Writable<Tickets, sql.Everyone> {
   Tickets.whole().for_staff(mechanic)
 }
@@ -89,6 +97,8 @@ pub type Visible { pub readonly tickets: sql.Rows<Tickets>, parents: sql.Parents
 pub fn Visible.lines(self) -> sql.Rows<Lines> { Lines.under(@parents).readable() }
 
 pub fn Visible.approvals(self) -> sql.Rows<Approvals> { Approvals.under(@parents).readable() }
+
+pub fn Visible.offers(self) -> sql.Rows<Offers> { Offers.under(@parents).readable() }
 
 fn everything(all: sql.Writable<Tickets, sql.Everyone>) -> Visible {
   Visible { tickets: all.read_only(), parents: all.as_parents() }

@@ -12,6 +12,7 @@ fn tables(edit stored: Repair, edit group: db_group.Tables) {
   group.required_row("ticket (id)", edit stored.ticket)
   group.rows("ticket_line (ticket_id, id)", edit stored.lines)
   group.rows("approval (ticket_id, number)", edit stored.approvals)
+  group.rows("offer (ticket_id, id)", edit stored.offers)
 }
 
 // The id of the ticket that a route has changed, which is all that's kept for a repeated request.
@@ -20,7 +21,7 @@ pub type Changed = http.Noted<db.NoNote, Int>
 pub fn by_mechanic(edit tx: Tx, mechanic: Mechanic, id: Int, work: Work) -> Changed {
   lock(edit tx, access.tickets_of_shop(mechanic), id)
   loop {
-    apply(edit tx, id, :work(work)) catch error.Error { code: "storage_day_first", .. } {
+    apply(edit tx, id, :work(copy work)) catch error.Error { code: "storage_day_first", .. } {
       // The job hasn't got to this ticket yet, as after an outage.
       apply(edit tx, id, :add_storage_day)
       continue
@@ -109,6 +110,7 @@ fn explain(refusal: Refusal) -> error.Error {
     :storage_not_due => error.conflict("No storage day is due.", code: "storage_not_due")
     :storage_day_first => error.conflict("A storage day is due.", code: "storage_day_first")
     :too_many_lines => error.conflict("The ticket is full.", code: "too_many_lines")
+    :too_many_offers => error.conflict("The ticket takes no more offers.", code: "too_many_offers")
     :estimate_too_large =>
       error.conflict("The estimate would be too large.", code: "estimate_too_large")
   }

@@ -182,5 +182,19 @@ pub Migrations is db.Schema {
           total_cents between 0 and 1000000000000 and isfinite(approved_at)) not valid
         """,
     ).ignorable(),
+
+    // An older build wouldn't lapse an offer when it changed the offer's ticket, so it mustn't
+    // start.
+    db.step(
+      "create_offer",
+      """
+        create table offer (
+          ticket_id bigint not null references ticket on delete cascade,
+          id bigserial,
+          terms jsonb not null,
+          status text not null,
+          primary key (ticket_id, id))
+        """,
+    ).block_rollback(),
   ]
 }

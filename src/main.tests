@@ -105,10 +105,10 @@ fn quoted(name: Str, cents: Int) -> Int {
   id
 }
 
-// Returns a ticket that Ann has approved at $100, and Ann.
-fn in_progress() -> (Int, TestClient) {
-  (id, ann) = (quoted("ann", 10_000), confirmed("ann"))
-  expect answer(ann, id, "approve", 10_000).text_at("status") == "approved"
+// Returns a ticket that Ann has approved, and Ann.
+fn in_progress(cents: Int = 10_000) -> (Int, TestClient) {
+  (id, ann) = (quoted("ann", cents), confirmed("ann"))
+  expect answer(ann, id, "approve", cents).text_at("status") == "approved"
   expect tell(id, "start").text_at("status") == "in_progress"
   (id, ann)
 }
@@ -648,6 +648,117 @@ test "a mechanic's change and the storage job don't deadlock" {
   })
 }
 
+// ## Offers
+
+fn named_line(kind: Str, description: Str, unit_cents: Int) -> Text {
+  line(kind, unit_cents).replace("A new chain", description)
+}
+
+fn offer(id: Int, lines: [Text], replaces: [Int] = []) -> Reply {
+  replacing = if replaces.is_empty() { "" } else { ", \"replaces\": {replaces}" }
+  body = "\{\"reason\": \"Cracked rim\", \"lines\": [{lines.join(", ")}]{replacing}}"
+  mechanic().post("/tickets/{id}/offers", body)
+}
+
+// Returns the offer's id.
+fn offer_part(id: Int, cents: Int, replaces: [Int] = []) -> Int {
+  column(offer(id, [line("part", cents)], replaces), "offers", "id").last()
+    else panic("the reply shows the offer")
+}
+
+fn offer_wheel(id: Int) -> Reply {
+  offer(id, [named_line("part", "Wheel", 7_000), named_line("labor", "Fitting", 2_000)])
+}
+
+// Each offer's status, or its total if it's open.
+fn offers(shown: Reply) -> List<Text> {
+  List.filled_by(shown.int_at("offers.size"), i => {
+    status = shown.text_at("offers.{i}.status")
+    total = shown.json_at("offers.{i}.total_if_accepted_cents")
+    expect (status == "open") == (total != "null")
+    if status == "open" { total } else { status }
+  })
+}
+
+fn open_offers(client: TestClient) -> List<Int> {
+  column(client.get("/tickets"), "items", "open_offers")
+}
+
+test "an offer is shown with its total, and leaves the repair as it was" {
+  with_server(() => {
+    (id, ann) = in_progress(8_000)
+    _ = quoted("bo", 500)
+    made = offer_wheel(id)
+    expect made.status() == 201 and made.body == ann.get("/tickets/{id}").body
+    expect made.text_at("status") == "in_progress" and made.int_at("estimate_cents") == 8_000
+    expect made.int_at("lines.size") == 1 and offers(made) == ["17000"]
+    expect made.text_at("offers.0.reason") == "Cracked rim"
+    expect made.json_at("offers.0.replaces") == "[]" and made.int_at("offers.0.lines.size") == 2
+    expect made.json_at("offers.0.lines.1")
+      == `{"kind":"labor","description":"Fitting","quantity":1,"unit_cents":2000,"total_cents":2000}`
+    expect open_offers(mechanic()) == [0, 1] and open_offers(ann) == [1]
+
+    service = made.int_at("lines.0.id")
+    cheaper = offer(id, [line("labor", 2_500, quantity: 3)], replaces: [service])
+    expect cheaper.json_at("offers.1.replaces") == "[{service}]"
+    expect offers(add_part(id, 100)) == ["17100", "7600"] and open_offers(ann) == [2]
+  })
+}
+
+test "an offer needs a mechanic, an open quote, and lines that make sense" {
+  with_server(() => {
+    (id, ann) = in_progress()
+    (draft, bell) = (take_in("ann"), line("part", 500))
+    others_line = add_part(draft, 100).int_at("lines.0.id")
+    _ = tell(id, "wait-for-parts")
+    pass(day)
+    before = ticket(id)
+    (storage_line, own_line) = (before.int_at("lines.0.id"), before.int_at("lines.1.id"))
+
+    for lines in [List<Text>(), List.filled(21, bell), [line("storage", 1)], [line("part", -1)]] {
+      expect offer(id, lines).status() == 400
+    }
+
+    for reason in ["", "x".repeat(201), `a\u0000`] {
+      body = "\{\"reason\": \"{reason}\", \"lines\": [{bell}]}"
+      expect mechanic().post("/tickets/{id}/offers", body).status() == 400
+    }
+
+    expect offer(id, [named_line("part", `a\u0000`, 1)]).status() == 400
+    expect offer(id, [bell], replaces: [storage_line]).status() == 400
+    expect offer(id, [bell], replaces: [own_line, own_line]).status() == 400
+    expect offer(id, [bell], replaces: [own_line, others_line]).status() == 404
+    expect offer(999, [bell]).status() == 404
+    expect offer(draft, [bell]).text_at("code") == "wrong_status"
+
+    body = "\{\"reason\": \"{"é".repeat(200)}\", \"lines\": [{bell}], \"replaces\": null}"
+    expect ann.post("/tickets/{id}/offers", body).status() == 403
+    expect ticket(id).body == before.body
+    expect mechanic().post("/tickets/{id}/offers", body).status() == 201
+    expect offer(id, List.filled(20, bell)).status() == 201
+
+    for work in ["receive-parts", "start", "finish"] { _ = tell(id, work) }
+    expect offer(id, [bell]).text_at("code") == "wrong_status"
+  })
+}
+
+test "an offer lapses when a line that it replaces is edited or removed, or its ticket closes" {
+  with_server(() => {
+    (id, ann) = (quoted("ann", 4_000), confirmed("ann"))
+    _ = (add_part(id, 2_000), add_part(id, 1_000))
+    ids = column(ticket(id), "lines", "id")
+    _ = (offer_part(id, 1, ids[..2]), offer_part(id, 2, ids[2..]), offer_part(id, 3, ids[..1]))
+
+    same_values = mechanic().put("/tickets/{id}/lines/{ids[1]}", line("part", 2_000))
+    expect offers(same_values) == ["lapsed", "6002", "3003"]
+    expect offers(mechanic().delete("/tickets/{id}/lines/{ids[2]}")) == ["lapsed", "lapsed", "2003"]
+    expect open_offers(ann) == [1]
+
+    closed = if each(true, false) { tell(id, "cancel") } else { answer(ann, id, "decline", 6_000) }
+    expect offers(closed) == ["lapsed", "lapsed", "lapsed"] and open_offers(ann) == [0]
+  })
+}
+
 // ## The server beside a plain model
 // The model is written from SPEC.md and NOTES.md, and shares no code with the server. It checks
 // what the proofs leave out: that each route asks for its own action, and what's saved and shown.
@@ -1005,6 +1116,7 @@ test "Postgres only takes values that the server can read" {
 test "a whole ticket can still be erased by hand" {
   with_server(() => {
     id = approved_twice()
+    _ = offer_part(id, 100, replaces: column(ticket(id), "lines", "id"))
     expect by_hand(["delete from approval", "delete from ticket_line", "delete from ticket"])
       == "saved"
     expect ticket(id).status() == 404
@@ -1047,6 +1159,13 @@ test "the first release's tickets meet the rules that were added since" {
   })
 }
 
+test "a ticket from before offers shows none, and can be given one" {
+  with_database(first_release, [first_release_rows], () => {
+    expect offers(ticket(1)).is_empty() and open_offers(mechanic()) == [0]
+    expect offers(offer(1, [line("part", 9_000)], replaces: [7])) == ["9800"]
+  })
+}
+
 test "a ticket that was readdressed by hand stops the upgrade, and can still be put right" {
   with_database(first_release, [first_release_rows], autostart: false, () => {
     expect by_hand(["update ticket set email = 'bo@example.com'"]) == "saved"
@@ -1071,7 +1190,7 @@ fn set_up_customer(name: Str) -> access_test.Customer {
   // One ticket is left paused, one quoted and one a draft.
   paused = quoted(name, 1_000)
   _ = answer(customer, paused, "approve", 1_000)
-  _ = add_part(paused, 1_000)
+  _ = offer_part(paused, 500, replaces: [add_part(paused, 1_000).int_at("lines.1.id")])
   _ = (quoted(name, 1_000), add_part(take_in(name), 1_000))
   _ = customer.get("/tickets?after={customer.get("/tickets?limit=1").text_at("next")}")
   access_test.Customer {
@@ -1086,6 +1205,7 @@ fn set_up_customer(name: Str) -> access_test.Customer {
       "/tickets/:id/receive-parts",
       "/tickets/:id/finish",
       "/tickets/:id/cancel",
+      "/tickets/:id/offers",
     ],
   }
 }

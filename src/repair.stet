@@ -1,5 +1,7 @@
 // The rules of a repair, as plain code on plain values. Every change to a ticket is an Action, and
 // goes through `Repair.apply`, so the claims there also cover any action that's added later.
+part offers
+
 import json { Json }
 import maps
 import sql { Row }
@@ -20,7 +22,7 @@ pub LineKind is Json, Row
 const storage_id = 0
 
 pub data Line { kind: LineKind, description: Text, quantity: Quantity, unit_cents: Price }
-pub Line is Row
+pub Line is Json, Row
 
 pub fn Line.cents(self) -> Int { @quantity * @unit_cents }
 
@@ -52,11 +54,13 @@ pub Ticket is Row
 pub data Approval { email: Text, total_cents: Total, approved_at: Moment }
 pub Approval is Json, Row
 
-// A ticket with all that belongs to it. Lines are keyed by id, and approvals are numbered from 1.
+// A ticket with all that belongs to it. Lines and offers are keyed by id, and approvals are
+// numbered from 1.
 pub data Repair {
   ticket: Ticket = Ticket {},
   lines: Map<Int, Line> = Map(),
   approvals: Map<Int, Approval> = Map(),
+  offers: Map<Int, Offer> = Map(),
 }
 
 // What a mechanic can do.
@@ -70,6 +74,7 @@ pub type Work =
   | receive_parts
   | finish
   | cancel
+  | make_offer(Terms)
 
 pub type Decision = approve | decline
 
@@ -81,6 +86,7 @@ pub type Action = work(Work) | answer(Answer) | add_storage_day
 pub type Refusal =
   | no_such_line
   | too_many_lines
+  | too_many_offers
   | estimate_too_large
   | wrong_status(Status)
   | not_their_ticket
@@ -120,10 +126,22 @@ fn Repair.has_orderly_storage(self) -> Bool {
   line.unit_cents == @ticket.storage_cents_per_day
 }
 
+// An open offer is on a ticket that can take it, and what it would replace is still there.
+fn Repair.has_orderly_offers(self) -> Bool {
+  @offers.all((_, offer) => offer.status is not :open or @can_keep_open(offer.terms.value))
+}
+
+fn Repair.can_keep_open(self, terms: Terms) -> Bool {
+  @ticket.status is :quoted | :approved | :in_progress | :paused
+    and terms.lines.all(line => line.kind is not :storage)
+    and terms.replaces.all(id => id != storage_id and @lines.has(id))
+}
+
 pub fn Repair.is_valid(self) -> Bool {
   @adds_up()
     and @has_orderly_approvals()
     and @has_orderly_storage()
+    and @has_orderly_offers()
     and (not @ticket.status.is_authorized or @ticket.is_within_approval())
     and not (@ticket.status is :in_progress and @ticket.is_waiting_for_parts)
 }
@@ -133,6 +151,22 @@ pub fn Repair.is_valid(self) -> Bool {
 // These take their limits from NOTES.md and not from the code, so that a slip in one is noticed.
 spec fn Repair.has_room_for(self, more_cents: Int) -> Bool {
   @ticket.estimate_cents + more_cents <= 1_000_000_000_000
+}
+
+// The lines offered, less the lines replaced.
+spec fn Terms.rise(self, lines: Map<Int, Line>) -> Int {
+  @lines.sum(line => line.quantity * line.unit_cents)
+    - @replaces.keys().sum(id => cents_of(lines, id))
+}
+
+spec fn cents_of(lines: Map<Int, Line>, id: Int) -> Int {
+  if lines.get(id) is some(line) { line.quantity * line.unit_cents } else { 0 }
+}
+
+spec fn Repair.has_room_for_all(self, terms: Terms) -> Bool {
+  maps.count(@lines, line => line.kind is not :storage) - terms.replaces.size + terms.lines.size
+      <= 200
+    and @has_room_for(terms.rise(@lines))
 }
 
 spec fn Repair.allows(self, work: Work) -> Bool {
@@ -148,6 +182,11 @@ spec fn Repair.allows(self, work: Work) -> Bool {
     :quote => @ticket.status is :draft
     :start => @ticket.status is :approved and not @ticket.is_waiting_for_parts
     :finish => @ticket.status is :in_progress
+    :make_offer(terms) => @ticket.status is not :draft
+      and @offers.size < 50
+      and terms.lines.all(line => line.kind is :labor | :part)
+      and terms.replaces.all(id => @lines.get(id) is some(line) and line.kind is :labor | :part)
+      and @has_room_for_all(terms)
     :wait_for_parts | :receive_parts | :cancel => true
   }
 }
@@ -372,6 +411,7 @@ pub fn Repair.apply(edit self, action: Action, now: Moment) -> Bool {
   }
 
   @ticket.update_wait(now)
+  @lapse_offers(edited_id: if action is :work(:replace_line(id, _)) { id } else { none })
   @ticket.status.awaits_answer and @ticket.total_to_answer() != asked_before
 }
 
@@ -414,6 +454,7 @@ fn Repair.do_work(edit self, work: Work) {
     :receive_parts => @ticket.is_waiting_for_parts = false
     :finish => @ticket.advance(from: :in_progress, to: :finished)
     :cancel => @ticket.status = :canceled
+    :make_offer(terms) => @make_offer(terms)
   }
 }
 

@@ -105,3 +105,29 @@ test "other work doesn't put off a storage day, and a full ticket still gets it"
   _ = repair.apply(:add_storage_day, Moment.epoch() + 24h)
   expect repair.ticket.estimate_cents == 1_010 and repair.lines.size == 201
 }
+
+fn terms(lines: List<Line>, replaces: [Int] = []) -> Terms {
+  Terms { reason: "Worn", lines, replaces: Set.of(replaces) }
+}
+
+test "a ticket takes 50 offers, counting those that have ended" {
+  var repair = quoted_at(1_000)
+  id = repair.lines.keys()[0]
+  for _ in 0..50 { repair.work(:make_offer(terms([part(1)], replaces: [id]))) }
+  repair.work(:remove_line(id))
+  expect repair.offers.all((_, offer) => offer.status is :lapsed)
+  expect repair.work(:make_offer(terms([part(1)]))) fails :too_many_offers
+}
+
+test "an offer is only made if its result would fit" {
+  var repair = quoted_at(1)
+  for _ in 1..200 { repair.work(:add_line(part(0))) }
+  id = repair.lines.keys()[0]
+  most = part(100_000_000, quantity: 10_000)
+  expect repair.work(:make_offer(terms([part(1)]))) fails :too_many_lines
+  expect repair.work(:make_offer(terms([part(1), part(1)], replaces: [id]))) fails :too_many_lines
+  expect repair.work(:make_offer(terms([most], replaces: [
+    repair.lines.keys()[1],
+  ]))) fails :estimate_too_large
+  repair.work(:make_offer(terms([most], replaces: [id])))
+}

@@ -1,5 +1,8 @@
 // The routes for following tickets, which customers and mechanics share.
 import error
+import format
+import json { Json }
+import sql { Row }
 import server/db { Page, Tx }
 import server/http
 import server/owned
@@ -15,10 +18,19 @@ pub fn add_routes(edit router: http.Router<Text>) {
 
 data Filter is http.Query { status: Status? = none }
 
-fn list(user: CustomerOrMechanic, filter: Filter, paging: owned.Wanted<100>) -> Page<Summary> {
-  var rows = copy access.visible_to(user).tickets
+data Listed is Json, Row { summary: format.Flat<Summary>, open_offers: Int }
+
+fn list(user: CustomerOrMechanic, filter: Filter, paging: owned.Wanted<100>) -> Page<Listed> {
+  visible = access.visible_to(user)
+  var rows: sql.Rows<Listed> = """
+    select ticket.*,
+      (select count(*) from {visible.offers()}
+        where offer.ticket_id = ticket.id and offer.status = 'open') as open_offers
+    from {visible.tickets}
+    """
+
   if filter.status is some(status) { rows = rows.where("status = {status}") }
-  db.page<Summary>(rows, "id desc", paging.page())
+  db.page<Listed>(rows, "id desc", paging.page())
 }
 
 fn show(user: CustomerOrMechanic, edit tx: Tx, id: Int) -> TicketView {

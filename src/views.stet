@@ -4,7 +4,7 @@ import json { Json }
 import sql { Row }
 import server/db { Tx }
 import ./access { Visible }
-import ./repair { Approval, LineKind, Status }
+import ./repair { Approval, Line, LineKind, Offer, OfferStatus, Status }
 
 pub data Summary {
   id: Int,
@@ -20,8 +20,9 @@ pub data Summary {
 pub Summary is Json { writes_null = true }
 pub Summary is Row
 
+// An offered line has no id until it's accepted.
 pub data LineView {
-  id: Int,
+  id: Int?,
   kind: LineKind,
   description: Text,
   quantity: Int,
@@ -29,7 +30,35 @@ pub data LineView {
   total_cents: Int,
 }
 
-pub LineView is Json, Row
+pub LineView is Json
+
+fn line_view(id: Int?, line: Line) -> LineView {
+  Line { kind, description, quantity, unit_cents } = line
+  LineView { id, kind, description, quantity, unit_cents, total_cents: line.cents() }
+}
+
+pub data OfferView {
+  id: Int,
+  reason: Text,
+  lines: List<LineView>,
+  replaces: Set<Int>,
+  status: OfferStatus,
+  total_if_accepted_cents: Int?,
+}
+
+pub OfferView is Json { writes_null = true }
+
+fn offer_view(id: Int, offer: Offer, lines: Map<Int, Line>) -> OfferView {
+  (terms, status) = (offer.terms.value, offer.status)
+  OfferView {
+    id,
+    reason: terms.reason,
+    lines: terms.lines.map(line => line_view(none, line)),
+    replaces: terms.replaces,
+    status,
+    total_if_accepted_cents: if status is :open { terms.total_with(lines) } else { none },
+  }
+}
 
 pub data TicketView {
   summary: format.Flat<Summary>,
@@ -37,26 +66,28 @@ pub data TicketView {
   storage_cents_per_day: Int,
   lines: List<LineView>,
   approvals: List<Approval>,
+  offers: List<OfferView>,
 }
 
 pub TicketView is Json
 
 data TicketRow is Row { summary: Summary, problem: Text, storage_cents_per_day: Int }
+data LineRow is Row { id: Int, line: Line }
+data OfferRow is Row { id: Int, offer: Offer }
 
 pub fn find(edit tx: Tx, visible: Visible, id: Int) -> TicketView? {
   ticket = try tx.find<TicketRow>(visible.tickets, id)
-  lines = tx.all<LineView>("""
-    select *, quantity * unit_cents as total_cents from {visible.lines()}
-    where ticket_id = {id} order by id
-    """)
-
+  line_rows = tx.all<LineRow>("select * from {visible.lines()} where ticket_id = {id} order by id")
+  lines = Map.of(line_rows, row => (row.id, row.line))
+  offers = tx.all<OfferRow>("select * from {visible.offers()} where ticket_id = {id} order by id")
   approvals =
     tx.all<Approval>("select * from {visible.approvals()} where ticket_id = {id} order by number")
   TicketView {
     summary: format.Flat(ticket.summary),
     problem: ticket.problem,
     storage_cents_per_day: ticket.storage_cents_per_day,
-    lines,
+    lines: line_rows.map(row => line_view(row.id, row.line)),
     approvals,
+    offers: offers.map(row => offer_view(row.id, row.offer, lines)),
   }
 }

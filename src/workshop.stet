@@ -8,7 +8,7 @@ import server/verbs { Verbs }
 import ./access { Mechanic }
 import ./address
 import ./changes { Changed }
-import ./repair { Line, LineKind, Price, Quantity }
+import ./repair { Line, LineKind, Price, Quantity, Terms }
 import ./storage { Tariff }
 import ./views { TicketView }
 
@@ -23,6 +23,7 @@ pub fn add_routes(edit router: http.Router<Text>) {
   router.change_then("POST /tickets/:id/receive-parts", receive_parts, show)
   router.change_then("POST /tickets/:id/finish", finish, show)
   router.change_then("POST /tickets/:id/cancel", cancel, show)
+  router.change_then("POST /tickets/:id/offers", make_offer, show_created)
 }
 
 fn show(mechanic: Mechanic, edit tx: Tx, id: Int) -> TicketView? {
@@ -94,4 +95,18 @@ fn finish(mechanic: Mechanic, edit tx: Tx, id: Int) -> Changed {
 
 fn cancel(mechanic: Mechanic, edit tx: Tx, id: Int) -> Changed {
   changes.by_mechanic(edit tx, mechanic, id, :cancel)
+}
+
+type OfferedLines = List<NewLine> where 1 <= it.size <= 20
+
+data NewOffer is Json { reason: Description, lines: OfferedLines, replaces: Set<Int>? }
+
+fn make_offer(mechanic: Mechanic, edit tx: Tx, id: Int, new: NewOffer) -> Changed {
+  terms = Terms {
+    reason: new.reason,
+    lines: new.lines.map(offered => offered.line()),
+    replaces: new.replaces else Set(),
+  }
+
+  changes.by_mechanic(edit tx, mechanic, id, :make_offer(terms))
 }

@@ -1,0 +1,53 @@
+// Extra work that a customer can take or leave. The claims about it are on `Repair.apply`.
+part of repair
+
+const max_offers = 50
+
+pub type OfferStatus = open | accepted | rejected | withdrawn | lapsed
+pub OfferStatus is Json, Row
+
+// What an offer proposes, which is never edited. `replaces` has the ids of the lines that would go.
+pub data Terms { reason: Text, lines: List<Line>, replaces: Set<Int> }
+pub Terms is Json
+
+pub data Offer { terms: json.AsText<Terms>, status: OfferStatus }
+pub Offer is Row
+
+fn Terms.apply_to(self, edit lines: Map<Int, Line>) {
+  for line in @lines { add_line(edit lines, line) }
+  for id in @replaces.keys() { _ = lines.swap_remove(id) }
+}
+
+// The estimate that a ticket with these lines would have if the offer were accepted.
+pub fn Terms.total_with(self, lines: Map<Int, Line>) -> Int {
+  var changed = copy lines
+  @apply_to(edit changed)
+  Int(maps.sum(changed, line => line.cents()))
+}
+
+fn Repair.make_offer(edit self, terms: Terms) {
+  if @ticket.status is :draft { fail Refusal.wrong_status(@ticket.status) }
+  if terms.lines.any(line => line.kind is :storage) or terms.replaces.has(storage_id) {
+    fail Refusal.storage_is_automatic
+  }
+
+  if not terms.replaces.all(id => @lines.has(id)) { fail Refusal.no_such_line }
+  if @offers.size >= max_offers { fail Refusal.too_many_offers }
+  @check_room_for(terms)
+  maps.add(edit @offers, Offer { terms: json.AsText(terms), status: :open })
+}
+
+fn Repair.check_room_for(self, terms: Terms) {
+  kept = maps.count(@lines, line => line.kind is not :storage) - terms.replaces.size
+  if kept + terms.lines.size > max_lines { fail Refusal.too_many_lines }
+  if Total.of(terms.total_with(@lines)) is none { fail Refusal.estimate_too_large }
+}
+
+// Ends each open offer whose ticket has closed, or that replaces a line which was edited or is
+// gone. An edit has to be named, since it counts even if it left the line as it was.
+fn Repair.lapse_offers(edit self, edited_id: Int?) {
+  for _, edit offer in @offers {
+    is_stale = offer.terms.value.replaces.any(id => id == edited_id or not @lines.has(id))
+    if offer.status is :open and (@ticket.status.is_closed or is_stale) { offer.status = :lapsed }
+  }
+}
