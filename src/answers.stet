@@ -1,4 +1,4 @@
-// The routes by which a customer approves or declines a total.
+// The routes by which a customer approves or declines a total, and answers an offer.
 import json { Json }
 import server/db { Tx }
 import server/http
@@ -10,6 +10,7 @@ import ./views { TicketView }
 pub fn add_routes(edit router: http.Router<Text>) {
   router.change_then("POST /tickets/:id/approve", approve, show)
   router.change_then("POST /tickets/:id/decline", decline, show)
+  router.change_then("POST /tickets/:id/offers/:offer_id/reject", reject_offer, show)
 }
 
 // The total that the customer was looking at when they answered.
@@ -21,6 +22,10 @@ fn approve(customer: Customer, edit tx: Tx, id: Int, shown: ShownTotal) -> Chang
 
 fn decline(customer: Customer, edit tx: Tx, id: Int, shown: ShownTotal) -> Changed {
   changes.by_customer(edit tx, customer, id, :decline, shown.total_cents)
+}
+
+fn reject_offer(customer: Customer, edit tx: Tx, id: Int, offer_id: Int) -> Changed {
+  changes.answer_offer(edit tx, customer, id, offer_id, :reject)
 }
 
 fn show(customer: Customer, edit tx: Tx, id: Int) -> TicketView? {

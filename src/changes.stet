@@ -6,7 +6,7 @@ import server/db_group
 import server/http
 import ./access { Customer, Mechanic }
 import ./notices
-import ./repair { Action, Answer, Decision, Refusal, Repair, Work }
+import ./repair { Action, Answer, Choice, Decision, OfferAnswer, Refusal, Repair, Work }
 
 fn tables(edit stored: Repair, edit group: db_group.Tables) {
   group.required_row("ticket (id)", edit stored.ticket)
@@ -20,15 +20,8 @@ pub type Changed = http.Noted<db.NoNote, Int>
 
 pub fn by_mechanic(edit tx: Tx, mechanic: Mechanic, id: Int, work: Work) -> Changed {
   lock(edit tx, access.tickets_of_shop(mechanic), id)
-  loop {
-    apply(edit tx, id, :work(copy work)) catch error.Error { code: "storage_day_first", .. } {
-      // The job hasn't got to this ticket yet, as after an outage.
-      apply(edit tx, id, :add_storage_day)
-      continue
-    }
-
-    return Changed { note: (), reply: id }
-  }
+  apply_after_storage(edit tx, id, :work(work))
+  Changed { note: (), reply: id }
 }
 
 pub fn by_customer(
@@ -43,6 +36,19 @@ pub fn by_customer(
   Changed { note: (), reply: id }
 }
 
+pub fn answer_offer(
+  edit tx: Tx,
+  customer: Customer,
+  id: Int,
+  offer_id: Int,
+  choice: Choice,
+) -> Changed {
+  lock(edit tx, access.tickets_of_customer(customer), id)
+  answer = OfferAnswer { email: customer.owner.id, offer_id, choice }
+  apply_after_storage(edit tx, id, :answer_offer(answer))
+  Changed { note: (), reply: id }
+}
+
 pub fn add_storage_day(edit tx: Tx, id: Int) { apply(edit tx, id, :add_storage_day) }
 
 // Fails with 404 unless the ticket is one of these.
@@ -50,6 +56,18 @@ fn lock(edit tx: Tx, tickets: sql.Writable<access.Tickets, any sql.Ownership>, i
   claim if succeeds { Tx.one<Int> returned some(_) }
 
   _ = error.found(tx.one<Int>("select id from {tickets} where id = {id} for no key update"))
+}
+
+fn apply_after_storage(edit tx: Tx, id: Int, action: Action) {
+  loop {
+    apply(edit tx, id, action) catch error.Error { code: "storage_day_first", .. } {
+      // The job hasn't got to this ticket yet, as after an outage.
+      apply(edit tx, id, :add_storage_day)
+      continue
+    }
+
+    return
+  }
 }
 
 // Locks the ticket, and saves all that the action changes, or nothing if it's refused.
@@ -101,7 +119,8 @@ fn apply(edit tx: Tx, id: Int, action: Action) {
 
 fn explain(refusal: Refusal) -> error.Error {
   match refusal {
-    :no_such_line | :not_their_ticket => error.not_found()
+    :no_such_line | :no_such_offer | :not_their_ticket => error.not_found()
+    :offer_closed => error.conflict("The offer isn't open.", code: "offer_closed")
     :wrong_status(status) => error.conflict("The ticket is {status}.", code: "wrong_status")
     :total_changed => error.conflict("That isn't the ticket's total now.", code: "total_changed")
     :waiting_for_parts => error.conflict("The parts haven't arrived.", code: "waiting_for_parts")

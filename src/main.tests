@@ -670,6 +670,21 @@ fn offer_wheel(id: Int) -> Reply {
   offer(id, [named_line("part", "Wheel", 7_000), named_line("labor", "Fitting", 2_000)])
 }
 
+fn end_offer(client: TestClient, id: Int, offer_id: Int, ending: Str) -> Reply {
+  client.post("/tickets/{id}/offers/{offer_id}/{ending}", "")
+}
+
+fn reject(client: TestClient, id: Int, offer_id: Int) -> Reply {
+  end_offer(client, id, offer_id, "reject")
+}
+
+fn withdraw(id: Int, offer_id: Int) -> Reply { end_offer(mechanic(), id, offer_id, "withdraw") }
+
+fn conflict(refused: Reply) -> Text {
+  expect refused.status() == 409
+  refused.text_at("code")
+}
+
 // Each offer's status, or its total if it's open.
 fn offers(shown: Reply) -> List<Text> {
   List.filled_by(shown.int_at("offers.size"), i => {
@@ -729,7 +744,7 @@ test "an offer needs a mechanic, an open quote, and lines that make sense" {
     expect offer(id, [bell], replaces: [own_line, own_line]).status() == 400
     expect offer(id, [bell], replaces: [own_line, others_line]).status() == 404
     expect offer(999, [bell]).status() == 404
-    expect offer(draft, [bell]).text_at("code") == "wrong_status"
+    expect conflict(offer(draft, [bell])) == "wrong_status"
 
     body = "\{\"reason\": \"{"é".repeat(200)}\", \"lines\": [{bell}], \"replaces\": null}"
     expect ann.post("/tickets/{id}/offers", body).status() == 403
@@ -738,7 +753,7 @@ test "an offer needs a mechanic, an open quote, and lines that make sense" {
     expect offer(id, List.filled(20, bell)).status() == 201
 
     for work in ["receive-parts", "start", "finish"] { _ = tell(id, work) }
-    expect offer(id, [bell]).text_at("code") == "wrong_status"
+    expect conflict(offer(id, [bell])) == "wrong_status"
   })
 }
 
@@ -756,6 +771,45 @@ test "an offer lapses when a line that it replaces is edited or removed, or its 
 
     closed = if each(true, false) { tell(id, "cancel") } else { answer(ann, id, "decline", 6_000) }
     expect offers(closed) == ["lapsed", "lapsed", "lapsed"] and open_offers(ann) == [0]
+  })
+}
+
+test "saying no to an offer leaves the repair to be finished" {
+  with_server(() => {
+    (id, ann) = in_progress(8_000)
+    rejected = reject(ann, id, offer_wheel(id).int_at("offers.0.id"))
+    expect rejected.status() == 200 and offers(rejected) == ["rejected"]
+    expect rejected.text_at("status") == "in_progress"
+    expect rejected.int_at("estimate_cents") == 8_000 and rejected.int_at("approvals.size") == 1
+    finished = tell(id, "finish")
+    expect finished.text_at("status") == "finished" and offers(finished) == ["rejected"]
+  })
+}
+
+test "only its customer rejects an offer, only a mechanic withdraws it, and it ends once" {
+  with_server(() => {
+    ((id, ann), bo) = (in_progress(), confirmed("bo"))
+    (first, second, third) = (offer_part(id, 1), offer_part(id, 2), offer_part(id, 3))
+    other = quoted("ann", 500)
+    expect reject(mechanic(), id, first).status() == 403
+    expect end_offer(ann, id, first, "withdraw").status() == 403
+    expect reject(bo, id, first).status() == 404
+      and reject(bo, quoted("bo", 1), first).status() == 404
+    expect reject(ann, other, first).status() == 404 and withdraw(other, first).status() == 404
+
+    expect offers(reject(ann, id, first)) == ["rejected", "10002", "10003"]
+    expect offers(withdraw(id, second)) == ["rejected", "withdrawn", "10003"]
+    expect conflict(withdraw(id, first)) == "offer_closed"
+    expect conflict(reject(ann, id, second)) == "offer_closed"
+
+    _ = tell(id, "finish")
+    for ended in [first, second, third] {
+      expect conflict(withdraw(id, ended)) == "offer_closed"
+      expect conflict(reject(ann, id, ended)) == "offer_closed"
+    }
+
+    expect offers(ticket(id)) == ["rejected", "withdrawn", "lapsed"]
+    expect withdraw(id, 999).status() == 404 and reject(ann, id, 999).status() == 404
   })
 }
 
@@ -1184,6 +1238,7 @@ fn set_up_customer(name: Str) -> access_test.Customer {
   _ = answer(customer, id, "approve", 1_000)
   path = "/tickets/{id}/lines/{add_part(id, 50).int_at("lines.1.id")}"
   _ = (mechanic().put(path, line("labor", 60)), mechanic().delete(path))
+  _ = (reject(customer, id, offer_part(id, 70)), withdraw(id, offer_part(id, 80)))
   for work in ["wait-for-parts", "receive-parts", "start", "finish"] { _ = tell(id, work) }
   _ = answer(customer, quoted(name, 1_000), "decline", 1_000)
 
@@ -1206,6 +1261,7 @@ fn set_up_customer(name: Str) -> access_test.Customer {
       "/tickets/:id/finish",
       "/tickets/:id/cancel",
       "/tickets/:id/offers",
+      "/tickets/:id/offers/:offer_id/withdraw",
     ],
   }
 }

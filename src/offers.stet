@@ -13,6 +13,11 @@ pub Terms is Json
 pub data Offer { terms: json.AsText<Terms>, status: OfferStatus }
 pub Offer is Row
 
+pub type Choice = | reject
+
+// `email` is the caller's confirmed address.
+pub data OfferAnswer { email: Text, offer_id: Int, choice: Choice }
+
 fn Terms.apply_to(self, edit lines: Map<Int, Line>) {
   for line in @lines { add_line(edit lines, line) }
   for id in @replaces.keys() { _ = lines.swap_remove(id) }
@@ -41,6 +46,18 @@ fn Repair.check_room_for(self, terms: Terms) {
   kept = maps.count(@lines, line => line.kind is not :storage) - terms.replaces.size
   if kept + terms.lines.size > max_lines { fail Refusal.too_many_lines }
   if Total.of(terms.total_with(@lines)) is none { fail Refusal.estimate_too_large }
+}
+
+fn Repair.take_offer_answer(edit self, answer: OfferAnswer) {
+  match answer.choice {
+    :reject => @end_offer(answer.offer_id, :rejected)
+  }
+}
+
+fn Repair.end_offer(edit self, id: Int, status: OfferStatus) {
+  edit offer = @offers.get(id) else fail Refusal.no_such_offer
+  if offer.status is not :open { fail Refusal.offer_closed }
+  offer.status = status
 }
 
 // Ends each open offer whose ticket has closed, or that replaces a line which was edited or is

@@ -75,16 +75,19 @@ pub type Work =
   | finish
   | cancel
   | make_offer(Terms)
+  | withdraw_offer(id: Int)
 
 pub type Decision = approve | decline
 
 // `email` is the caller's confirmed address, and `shown_cents` is the total that they saw.
 pub data Answer { email: Text, decision: Decision, shown_cents: Int }
 
-pub type Action = work(Work) | answer(Answer) | add_storage_day
+pub type Action = work(Work) | answer(Answer) | answer_offer(OfferAnswer) | add_storage_day
 
 pub type Refusal =
   | no_such_line
+  | no_such_offer
+  | offer_closed
   | too_many_lines
   | too_many_offers
   | estimate_too_large
@@ -187,6 +190,7 @@ spec fn Repair.allows(self, work: Work) -> Bool {
       and terms.lines.all(line => line.kind is :labor | :part)
       and terms.replaces.all(id => @lines.get(id) is some(line) and line.kind is :labor | :part)
       and @has_room_for_all(terms)
+    :withdraw_offer(id) => @offers.get(id) is some(offer) and offer.status is :open
     :wait_for_parts | :receive_parts | :cancel => true
   }
 }
@@ -404,9 +408,12 @@ pub fn Repair.apply(edit self, action: Action, now: Moment) -> Bool {
 
   asked_before = @ticket.total_to_answer()
   match action {
-    :work(_) if @can_add_storage_day(now) => fail Refusal.storage_day_first
+    // This comes first, so that a stranger learns nothing from the other refusals.
+    :answer_offer(answer) if answer.email != @ticket.email => fail Refusal.not_their_ticket
+    :work(_) | :answer_offer(_) if @can_add_storage_day(now) => fail Refusal.storage_day_first
     :work(work) => @do_work(work)
     :answer(answer) => @take_answer(answer, now)
+    :answer_offer(answer) => @take_offer_answer(answer)
     :add_storage_day => @add_storage_day(now)
   }
 
@@ -420,7 +427,10 @@ fn Ticket.total_to_answer(self) -> Total? {
 }
 
 fn Repair.do_work(edit self, work: Work) {
-  if @ticket.status.is_closed { fail Refusal.wrong_status(@ticket.status) }
+  // A closed ticket's offers have all ended, which is the refusal that a withdrawal gets.
+  if @ticket.status.is_closed and work is not :withdraw_offer(_) {
+    fail Refusal.wrong_status(@ticket.status)
+  }
 
   match work {
     :add_line(line) => {
@@ -455,6 +465,7 @@ fn Repair.do_work(edit self, work: Work) {
     :finish => @ticket.advance(from: :in_progress, to: :finished)
     :cancel => @ticket.status = :canceled
     :make_offer(terms) => @make_offer(terms)
+    :withdraw_offer(id) => @end_offer(id, :withdrawn)
   }
 }
 

@@ -24,6 +24,7 @@ pub fn add_routes(edit router: http.Router<Text>) {
   router.change_then("POST /tickets/:id/finish", finish, show)
   router.change_then("POST /tickets/:id/cancel", cancel, show)
   router.change_then("POST /tickets/:id/offers", make_offer, show_created)
+  router.change_then("POST /tickets/:id/offers/:offer_id/withdraw", withdraw_offer, show)
 }
 
 fn show(mechanic: Mechanic, edit tx: Tx, id: Int) -> TicketView? {
@@ -109,4 +110,8 @@ fn make_offer(mechanic: Mechanic, edit tx: Tx, id: Int, new: NewOffer) -> Change
   }
 
   changes.by_mechanic(edit tx, mechanic, id, :make_offer(terms))
+}
+
+fn withdraw_offer(mechanic: Mechanic, edit tx: Tx, id: Int, offer_id: Int) -> Changed {
+  changes.by_mechanic(edit tx, mechanic, id, :withdraw_offer(offer_id))
 }
