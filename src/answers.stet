@@ -10,6 +10,7 @@ import ./views { TicketView }
 pub fn add_routes(edit router: http.Router<Text>) {
   router.change_then("POST /tickets/:id/approve", approve, show)
   router.change_then("POST /tickets/:id/decline", decline, show)
+  router.change_then("POST /tickets/:id/offers/:offer_id/accept", accept_offer, show)
   router.change_then("POST /tickets/:id/offers/:offer_id/reject", reject_offer, show)
 }
 
@@ -22,6 +23,16 @@ fn approve(customer: Customer, edit tx: Tx, id: Int, shown: ShownTotal) -> Chang
 
 fn decline(customer: Customer, edit tx: Tx, id: Int, shown: ShownTotal) -> Changed {
   changes.by_customer(edit tx, customer, id, :decline, shown.total_cents)
+}
+
+fn accept_offer(
+  customer: Customer,
+  edit tx: Tx,
+  id: Int,
+  offer_id: Int,
+  shown: ShownTotal,
+) -> Changed {
+  changes.answer_offer(edit tx, customer, id, offer_id, :accept(shown.total_cents))
 }
 
 fn reject_offer(customer: Customer, edit tx: Tx, id: Int, offer_id: Int) -> Changed {

@@ -660,10 +660,10 @@ fn offer(id: Int, lines: [Text], replaces: [Int] = []) -> Reply {
   mechanic().post("/tickets/{id}/offers", body)
 }
 
-// Returns the offer's id.
+fn last_offer_id(made: Reply) -> Int { made.int_at("offers.{made.int_at("offers.size") - 1}.id") }
+
 fn offer_part(id: Int, cents: Int, replaces: [Int] = []) -> Int {
-  column(offer(id, [line("part", cents)], replaces), "offers", "id").last()
-    else panic("the reply shows the offer")
+  last_offer_id(offer(id, [line("part", cents)], replaces))
 }
 
 fn offer_wheel(id: Int) -> Reply {
@@ -672,6 +672,10 @@ fn offer_wheel(id: Int) -> Reply {
 
 fn end_offer(client: TestClient, id: Int, offer_id: Int, ending: Str) -> Reply {
   client.post("/tickets/{id}/offers/{offer_id}/{ending}", "")
+}
+
+fn accept(client: TestClient, id: Int, offer_id: Int, total_cents: Int) -> Reply {
+  answer(client, id, "offers/{offer_id}/accept", total_cents)
 }
 
 fn reject(client: TestClient, id: Int, offer_id: Int) -> Reply {
@@ -694,6 +698,10 @@ fn offers(shown: Reply) -> List<Text> {
     if status == "open" { total } else { status }
   })
 }
+
+fn line_totals(shown: Reply) -> List<Int> { column(shown, "lines", "total_cents") }
+
+fn approved_totals(shown: Reply) -> List<Int> { column(shown, "approvals", "total_cents") }
 
 fn open_offers(client: TestClient) -> List<Int> {
   column(client.get("/tickets"), "items", "open_offers")
@@ -806,10 +814,172 @@ test "only its customer rejects an offer, only a mechanic withdraws it, and it e
     for ended in [first, second, third] {
       expect conflict(withdraw(id, ended)) == "offer_closed"
       expect conflict(reject(ann, id, ended)) == "offer_closed"
+      expect conflict(accept(ann, id, ended, 10_003)) == "offer_closed"
     }
 
     expect offers(ticket(id)) == ["rejected", "withdrawn", "lapsed"]
     expect withdraw(id, 999).status() == 404 and reject(ann, id, 999).status() == 404
+  })
+}
+
+test "accepting an offer adds its lines and approves the whole total, and the work goes on" {
+  with_server(() => {
+    ((id, ann), bo) = (in_progress(8_000), confirmed("bo"))
+    wheel = offer_wheel(id).int_at("offers.0.id")
+    expect conflict(accept(ann, id, wheel, 9_000)) == "total_changed"
+    expect accept(bo, id, wheel, 17_000).status() == 404
+    expect accept(mechanic(), id, wheel, 17_000).status() == 403
+    expect accept(ann, quoted("ann", 8_000), wheel, 17_000).status() == 404
+
+    retrying = ann.with_header("idempotency-key", "wheel")
+    accepted = accept(retrying, id, wheel, 17_000)
+    expect accepted.status() == 200 and accepted.text_at("status") == "in_progress"
+    expect line_totals(accepted) == [8_000, 7_000, 2_000] and offers(accepted) == ["accepted"]
+    expect accepted.text_at("lines.2.kind") == "labor"
+      and accepted.text_at("lines.2.description") == "Fitting"
+    expect approved_totals(accepted) == [8_000, 17_000]
+    expect accept(retrying, id, wheel, 17_000).body == accepted.body
+    expect conflict(accept(ann, id, wheel, 17_000)) == "offer_closed"
+
+    expect add_part(id, 1_700).text_at("status") == "in_progress"
+    expect add_part(id, 1).text_at("status") == "paused"
+  })
+}
+
+test "accepting one offer approves a quote, and another's total follows" {
+  with_server(() => {
+    (id, ann) = (quoted("ann", 8_000), confirmed("ann"))
+    (wheel, pads) = (offer_part(id, 9_000), offer_part(id, 1_500))
+    expect offers(ticket(id)) == ["17000", "9500"]
+
+    accepted = accept(ann, id, pads, 9_500)
+    expect accepted.text_at("status") == "approved" and approved_totals(accepted) == [9_500]
+    expect offers(accepted) == ["18500", "accepted"]
+    expect conflict(accept(ann, id, wheel, 17_000)) == "total_changed"
+    expect approved_totals(accept(ann, id, wheel, 18_500)) == [9_500, 18_500]
+  })
+}
+
+test "choosing the cheaper of two substitutes lowers the limit, and storage keeps its clock" {
+  with_server(() => {
+    kill()
+    start(["STORAGE_CENTS_PER_DAY=200"])
+    (id, ann) = (quoted("ann", 4_000), confirmed("ann"))
+    chain = add_part(id, 3_000).int_at("lines.1.id")
+    _ = (answer(ann, id, "approve", 7_000), tell(id, "wait-for-parts"))
+    pass(60h)
+    (_, cheaper) = (offer_part(id, 4_500, [chain]), offer_part(id, 2_500, [chain]))
+    expect ticket(id).int_at("estimate_cents") == 7_400 and offers(ticket(id)) == ["8900", "6900"]
+
+    accepted = accept(ann, id, cheaper, 6_900)
+    expect offers(accepted) == ["lapsed", "accepted"]
+      and line_totals(accepted) == [400, 4_000, 2_500]
+    expect accepted.text_at("status") == "approved"
+      and accepted.json_at("is_waiting_for_parts") == "true"
+
+    for (time, cents, status) in [
+      (11h, 6_900, "approved"),
+      (1h, 7_100, "approved"),
+      (day * 2, 7_500, "approved"),
+      (day, 7_700, "paused"),
+    ] {
+      pass(time)
+      expect ticket(id).int_at("estimate_cents") == cents and ticket(id).text_at("status") == status
+    }
+  })
+}
+
+test "an offer ends a pause if it's accepted, and not if it's rejected" {
+  with_server(() => {
+    (id, ann) = (quoted("ann", 4_000), confirmed("ann"))
+    fork = add_part(id, 6_000).int_at("lines.1.id")
+    _ = answer(ann, id, "approve", 10_000)
+    _ = mechanic().put("/tickets/{id}/lines/{fork}", line("part", 9_000))
+    cheaper = offer_part(id, 6_500, replaces: [fork])
+    expect offers(ticket(id)) == ["10500"]
+
+    if each(true, false) {
+      accepted = accept(ann, id, cheaper, 10_500)
+      expect accepted.text_at("status") == "approved"
+      expect approved_totals(accepted) == [10_000, 10_500]
+      expect tell(id, "start").text_at("status") == "in_progress"
+    } else {
+      rejected = reject(ann, id, cheaper)
+      expect rejected.text_at("status") == "paused" and rejected.int_at("estimate_cents") == 13_000
+    }
+  })
+}
+
+test "an offer that's accepted just after an outage doesn't skip its storage days" {
+  with_server(() => {
+    (id, ann) = in_progress()
+    _ = tell(id, "wait-for-parts")
+    bell = offer_part(id, 500)
+    kill()
+    move_clock(day * 7)
+    start([])
+
+    // The third day pauses the ticket, and the rest are free.
+    expect conflict(accept(ann, id, bell, 10_500)) == "total_changed"
+    accepted = accept(ann, id, bell, 11_700)
+    expect accepted.text_at("status") == "approved"
+      and line_totals(accepted) == [1_200, 10_000, 500]
+    pass(23h)
+    expect ticket(id).int_at("estimate_cents") == 11_700
+  })
+}
+
+test "an offer that no longer fits is refused, and stays open" {
+  with_server(() => {
+    (id, ann) = (quoted("ann", 0), confirmed("ann"))
+    for _ in 1..10 { _ = accept(ann, id, offer_washers(id, 20), 0) }
+    _ = accept(ann, id, offer_washers(id, 18), 0)
+    at_199 = offer_washers(id, 1)
+    full = add_part(id, 0)
+    expect full.int_at("lines.size") == 200
+    expect conflict(offer(id, [line("part", 0)])) == "too_many_lines"
+    expect conflict(accept(ann, id, at_199, 0)) == "too_many_lines"
+    expect ticket(id).body == full.body and offers(full).last() == "0"
+    swap = offer_part(id, 1, replaces: [full.int_at("lines.0.id")])
+    expect accept(ann, id, swap, 1).int_at("lines.size") == 200
+
+    dear = quoted("ann", 0)
+    most = offer(dear, [line("part", 100_000_000, quantity: 10_000)]).int_at("offers.0.id")
+    expect offers(add_part(dear, 1)) == ["1000000000001"]
+    expect conflict(accept(ann, dear, most, 1_000_000_000_001)) == "estimate_too_large"
+    expect offers(ticket(dear)) == ["1000000000001"]
+  })
+}
+
+fn offer_washers(id: Int, count: Size) -> Int {
+  last_offer_id(offer(id, List.filled(count, line("part", 0))))
+}
+
+test "if an offer is accepted just as it's withdrawn, all of one happens and none of the other" {
+  with_server(() => {
+    (id, ann) = in_progress(8_000)
+    wheel = offer_wheel(id).int_at("offers.0.id")
+    delay = each(0ms, 1ms, 50ms)
+    (accepted, withdrawn) = simulate(
+      only: [],
+      () => tasks.all(
+        () => accept(ann, id, wheel, 17_000),
+        () => {
+          wait(delay)
+          withdraw(id, wheel)
+        },
+      ),
+    )
+
+    now = ticket(id)
+    if accepted.status() == 200 {
+      expect conflict(withdrawn) == "offer_closed" and offers(now) == ["accepted"]
+      expect line_totals(now) == [8_000, 7_000, 2_000] and approved_totals(now) == [8_000, 17_000]
+    } else {
+      expect conflict(accepted) == "offer_closed" and withdrawn.status() == 200
+      expect offers(now) == ["withdrawn"]
+      expect line_totals(now) == [8_000] and approved_totals(now) == [8_000]
+    }
   })
 }
 
@@ -1238,6 +1408,7 @@ fn set_up_customer(name: Str) -> access_test.Customer {
   _ = answer(customer, id, "approve", 1_000)
   path = "/tickets/{id}/lines/{add_part(id, 50).int_at("lines.1.id")}"
   _ = (mechanic().put(path, line("labor", 60)), mechanic().delete(path))
+  _ = accept(customer, id, offer_part(id, 60), 1_060)
   _ = (reject(customer, id, offer_part(id, 70)), withdraw(id, offer_part(id, 80)))
   for work in ["wait-for-parts", "receive-parts", "start", "finish"] { _ = tell(id, work) }
   _ = answer(customer, quoted(name, 1_000), "decline", 1_000)
@@ -1309,6 +1480,21 @@ test "nobody else can tell that Ann's price has risen, and paused her ticket" {
     (id, ann) = in_progress()
     _ = worlds.secretly(owner: ann, outsiders: [bo, anonymous()], () => add_part(id, 5_000))
     pry(bo, id)
+    worlds.also_get(lists)
+  })
+}
+
+test "nobody else can tell that Ann has an offer" {
+  set_time_limit(5m)
+  two_worlds.run(with_server, worlds => {
+    (bos, bo) = (quoted("bo", 500), confirmed("bo"))
+    (id, ann) = in_progress(8_000)
+    secret = worlds.secretly(owner: ann, outsiders: [bo, anonymous()], () => offer_wheel(id))
+    wheel = last_offer_id(secret)
+    for named in [id, bos] {
+      _ = (accept(bo, named, wheel, 17_000), reject(bo, named, wheel))
+    }
+
     worlds.also_get(lists)
   })
 }

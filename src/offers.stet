@@ -13,7 +13,8 @@ pub Terms is Json
 pub data Offer { terms: json.AsText<Terms>, status: OfferStatus }
 pub Offer is Row
 
-pub type Choice = | reject
+// `shown_cents` is the offer's total as the customer saw it.
+pub type Choice = accept(shown_cents: Int) | reject
 
 // `email` is the caller's confirmed address.
 pub data OfferAnswer { email: Text, offer_id: Int, choice: Choice }
@@ -38,18 +39,28 @@ fn Repair.make_offer(edit self, terms: Terms) {
 
   if not terms.replaces.all(id => @lines.has(id)) { fail Refusal.no_such_line }
   if @offers.size >= max_offers { fail Refusal.too_many_offers }
-  @check_room_for(terms)
+  _ = @checked_total(terms)
   maps.add(edit @offers, Offer { terms: json.AsText(terms), status: :open })
 }
 
-fn Repair.check_room_for(self, terms: Terms) {
+// The estimate if the offer were accepted. It fails if the result would pass a limit.
+fn Repair.checked_total(self, terms: Terms) -> Total {
   kept = maps.count(@lines, line => line.kind is not :storage) - terms.replaces.size
   if kept + terms.lines.size > max_lines { fail Refusal.too_many_lines }
-  if Total.of(terms.total_with(@lines)) is none { fail Refusal.estimate_too_large }
+  Total.of(terms.total_with(@lines)) else fail Refusal.estimate_too_large
 }
 
-fn Repair.take_offer_answer(edit self, answer: OfferAnswer) {
+fn Repair.take_offer_answer(edit self, answer: OfferAnswer, now: Moment) {
   match answer.choice {
+    :accept(shown_cents) => {
+      @end_offer(answer.offer_id, :accepted)
+      terms = @offers[answer.offer_id].terms.value
+      if shown_cents != terms.total_with(@lines) { fail Refusal.total_changed }
+
+      @ticket.estimate_cents = @checked_total(terms)
+      terms.apply_to(edit @lines)
+      @approve_estimate(answer.email, now)
+    }
     :reject => @end_offer(answer.offer_id, :rejected)
   }
 }

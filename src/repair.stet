@@ -413,7 +413,7 @@ pub fn Repair.apply(edit self, action: Action, now: Moment) -> Bool {
     :work(_) | :answer_offer(_) if @can_add_storage_day(now) => fail Refusal.storage_day_first
     :work(work) => @do_work(work)
     :answer(answer) => @take_answer(answer, now)
-    :answer_offer(answer) => @take_offer_answer(answer)
+    :answer_offer(answer) => @take_offer_answer(answer, now)
     :add_storage_day => @add_storage_day(now)
   }
 
@@ -484,22 +484,19 @@ fn Repair.take_answer(edit self, answer: Answer, now: Moment) {
   // This comes first, so that a stranger learns nothing from the other refusals.
   if answer.email != @ticket.email { fail Refusal.not_their_ticket }
   if not @ticket.status.awaits_answer { fail Refusal.wrong_status(@ticket.status) }
-  total_cents = @ticket.estimate_cents
-  if answer.shown_cents != total_cents { fail Refusal.total_changed }
+  if answer.shown_cents != @ticket.estimate_cents { fail Refusal.total_changed }
 
   match answer.decision {
-    :approve => {
-      @approvals[@approvals.size + 1] = Approval {
-        email: answer.email,
-        total_cents,
-        approved_at: now,
-      }
-
-      @ticket.approved_cents = total_cents
-      @ticket.status = :approved
-    }
+    :approve => @approve_estimate(answer.email, now)
     :decline => @ticket.status = :declined
   }
+}
+
+fn Repair.approve_estimate(edit self, email: Str, now: Moment) {
+  total_cents = @ticket.estimate_cents
+  @approvals[@approvals.size + 1] = Approval { email, total_cents, approved_at: now }
+  @ticket.approved_cents = total_cents
+  if @ticket.status.awaits_answer { @ticket.status = :approved }
 }
 
 fn Repair.storage_days(self) -> Int { @lines.get(storage_id)?.quantity else 0 }
