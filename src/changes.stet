@@ -1,5 +1,6 @@
 // The one path by which a stored ticket changes.
 import error
+import maps
 import sql
 import server/db { Tx }
 import server/db_group
@@ -115,6 +116,9 @@ fn apply(edit tx: Tx, id: Int, action: Action) {
   )
 
   if should_mail { notices.queue(edit tx, id, saved.ticket.estimate_cents) }
+  if action is :work(:make_offer(_)) {
+    notices.queue_offer(edit tx, id, maps.last_key(saved.offers))
+  }
 }
 
 fn explain(refusal: Refusal) -> error.Error {

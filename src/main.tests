@@ -983,6 +983,104 @@ test "if an offer is accepted just as it's withdrawn, all of one happens and non
   })
 }
 
+fn offer_mails(since: scenarios.Checkpoint) -> List<Text> {
+  since.outgoing_calls("MAIL ann@example.com")
+    .filter(mail => mail.header("subject").starts_with("An offer"))
+    .map(mail => mail.body)
+}
+
+test "the customer is mailed each offer, with what it adds, replaces and costs" {
+  with_server(() => {
+    (id, _) = in_progress(8_000)
+    _ = add_part(id, 300)
+    wait(2s)
+    since = checkpoint()
+    service = offer_wheel(id).int_at("lines.0.id")
+    expect becomes_true(20s, () => offer_mails(since).size == 1)
+    _ = offer(id, [named_line("labor", "Tune-up", 7_450)], replaces: [service])
+    expect becomes_true(20s, () => offer_mails(since).size == 2)
+    expect consistently(5s, () => since.outgoing_calls("MAIL").size == 2)
+
+    mails = offer_mails(since).map(mail => mail.lines().join("\n"))
+    for words in [
+      "Cracked rim",
+      "We would add:\n- Wheel: 1 x 70.00 = 70.00\n- Fitting: 1 x 20.00 = 20.00\n\nIt costs 90.00 more.",
+      "Accepting it approves the whole new total",
+      "Saying no doesn't cancel the repair.",
+      "https://shop.example.com/repairs",
+    ] {
+      expect mails[0].contains(words)
+    }
+
+    expect mails[1].contains(
+      "- Tune-up: 1 x 74.50 = 74.50\nIn place of:\n- A new chain: 1 x 80.00 = 80.00\n\nIt costs 5.50 less."
+    )
+  })
+}
+
+test "after an outage, only the offers that are still open are mailed" {
+  with_server(() => {
+    (id, ann) = in_progress()
+    other = quoted("ann", 500)
+    set_peer("smtp", :down)
+    service = ticket(id).int_at("lines.0.id")
+    ids = [offer_part(id, 1, replaces: [service]), offer_part(id, 2), offer_part(id, 3)]
+    edited = mechanic().put("/tickets/{id}/lines/{service}", line("part", 10_500))
+    expect offers(edited) == ["lapsed", "10502", "10503"]
+    _ = withdraw(id, ids[1])
+    expect offers(tell(id, "finish")) == ["lapsed", "withdrawn", "lapsed"]
+    for ended in ids {
+      expect conflict(accept(ann, id, ended, 10_503)) == "offer_closed"
+    }
+
+    _ = (reject(ann, other, offer_part(other, 4)), accept(ann, other, offer_part(other, 5), 505))
+    _ = offer_part(other, 6)
+    wait(5s)
+    kill()
+
+    set_peer("smtp", :ok)
+    since = checkpoint()
+    start([])
+    expect becomes_true(5m, () => test_db.rows("select status from st_jobs").is_empty())
+    expect offer_mails(since).size == 1 and offer_mails(since)[0].contains("0.06 more")
+  })
+}
+
+test "an offer's mail is tried again after a rejection, every 6 hours for 30 days" {
+  with_server(() => {
+    (id, _) = in_progress()
+    wait(2s)
+    set_peer("smtp", :status(550))
+    since = checkpoint()
+    _ = offer_wheel(id)
+    tries = "the mail for ticket {id} will be tried again"
+    for (time, expected) in [(0h, 1), (5h, 1), (1h, 2), (day * 29, 3)] {
+      pass(time)
+      expect since.log_lines().count(logged => logged.contains(tries)) == expected
+    }
+
+    set_peer("smtp", :ok)
+    recovered = checkpoint()
+    pass(6h)
+    expect offer_mails(recovered).size == 1
+  })
+}
+
+test "whatever fails, a retried offer is made once and mailed" {
+  set_time_limit(5m)
+  with_server(() => {
+    id = quoted("ann", 10_000)
+    wait(2s)
+    retrying = mechanic().with_header("idempotency-key", "bell")
+    body = "\{\"reason\": \"No bell\", \"lines\": [{line("part", 500)}]}"
+    since = checkpoint()
+    simulate(() => { _ = retrying.post("/tickets/{id}/offers", body) })
+
+    expect offers(retrying.post("/tickets/{id}/offers", body)) == ["10500"]
+    expect becomes_true(30m, () => not offer_mails(since).is_empty())
+  })
+}
+
 // ## The server beside a plain model
 // The model is written from SPEC.md and NOTES.md, and shares no code with the server. It checks
 // what the proofs leave out: that each route asks for its own action, and what's saved and shown.
@@ -1350,7 +1448,7 @@ test "a whole ticket can still be erased by hand" {
 test "an erased ticket's mail is dropped" {
   with_server(() => {
     set_peer("smtp", :down)
-    _ = quoted("ann", 10_000)
+    _ = offer_wheel(quoted("ann", 10_000))
     wait(2s)
     expect by_hand(["delete from ticket_line", "delete from ticket"]) == "saved"
     set_peer("smtp", :ok)

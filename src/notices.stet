@@ -1,4 +1,5 @@
-// Mail that asks a customer to approve or decline a total.
+// Mail that asks a customer to approve or decline a total, or to answer an offer.
+import error
 import json { Json }
 import smtp
 import server/db { Tx }
@@ -7,7 +8,7 @@ import server/jobs_sql
 import server/mail
 import ./access
 import ./outbox { Outbox }
-import ./views { TicketView }
+import ./views { LineView, OfferView, TicketView }
 
 data Notice { ticket_id: Int, total_cents: Int }
 Notice is Json { is_saved = true }
@@ -29,9 +30,9 @@ pub fn queue(edit tx: Tx, ticket_id: Int, total_cents: Int) {
 
 // A ticket can wait a long time for its customer, so a late mail is still of use.
 const keep_trying_for = 720h
+const options = jobs.Options { give_up: :after(keep_trying_for), max_concurrent_per_owner: 1 }
 
 pub fn deliver(mailer: Outbox, shop_url: Str) {
-  options = jobs.Options { give_up: :after(keep_trying_for), max_concurrent_per_owner: 1 }
   Notices {}.run_calls(
     :one_peer,
     (_: Text, job: jobs.Job<Notice>) => send(mailer, shop_url, job),
@@ -76,17 +77,26 @@ fn send(mailer: Outbox, shop_url: Str, job: jobs.Job<Notice>) {
 
   view = find_unanswered(job.value) else return
   ticket = view.summary.value
-  to = smtp.Address.parse(ticket.email) else panic("an address is checked before it's stored")
   subject = "Please approve {money(ticket.estimate_cents)} for bike repair {ticket.id}"
+  text = wording(view, shop_url)
 
   // If this withdraws the mail, the job's next try finds that it has nothing to do.
-  verdict = mailer.send_if(to, subject, wording(view, shop_url), job.idempotency_key, () => {
+  verdict = mailer.send_if(recipient(view), subject, text, job.idempotency_key, () => {
     find_unanswered(job.value) is not none
   })
 
+  retry_unless_sent(verdict, ticket.id, job.added_at)
+}
+
+fn recipient(view: TicketView) -> smtp.Address {
+  smtp.Address.parse(view.summary.value.email)
+    else panic("an address is checked before it's stored")
+}
+
+fn retry_unless_sent(verdict: error.Verdict<Text>, ticket_id: Int, queued_at: Moment) {
   // A full mailbox or a sending limit can look just like a bad address.
-  if verdict is :give_up(refusal, _) and Clock.now() < job.added_at + keep_trying_for {
-    Log.line("the mail for ticket {ticket.id} will be tried again in 6 hours: {refusal}")
+  if verdict is :give_up(refusal, _) and Clock.now() < queued_at + keep_trying_for {
+    Log.line("the mail for ticket {ticket_id} will be tried again in 6 hours: {refusal}")
     fail jobs.again_in(6h)
   }
 
@@ -110,10 +120,6 @@ fn wording(view: TicketView, shop_url: Str) -> Text {
     "Our estimate for your bike is {total}."
   }
 
-  lines = view.lines.map(line => {
-    "- {line.description}: {line.quantity} x {money(line.unit_cents)} = {money(line.total_cents)}"
-  })
-
   storage = if view.storage_cents_per_day > 0 {
     " Once you approve, each day of waiting for parts adds {money(view.storage_cents_per_day)} for storage."
   } else {
@@ -124,12 +130,95 @@ fn wording(view: TicketView, shop_url: Str) -> Text {
     {opening}{storage}
 
     Ticket {ticket.id}: {ticket.bike}
-    {lines.join("\n")}
+    {listed(view.lines)}
 
     We won't do any work until you approve that total. To approve or decline it, confirm this address at
     {shop_url}
     """
 }
+
+// ## Offers
+
+data OfferNotice { ticket_id: Int, offer_id: Int }
+OfferNotice is Json { is_saved = true }
+
+// These have a queue of their own, so that a ticket's offers never hold up the mail for its pause.
+data OfferNotices {}
+
+OfferNotices is jobs_sql.Queue<Text> {
+  name = "offer_notices"
+  Value = OfferNotice
+}
+
+pub fn queue_offer(edit tx: Tx, ticket_id: Int, offer_id: Int) {
+  OfferNotices {}.add(edit tx, "{ticket_id}", OfferNotice { ticket_id, offer_id })
+}
+
+pub fn deliver_offers(mailer: Outbox, shop_url: Str) {
+  OfferNotices {}.run_calls(
+    :one_peer,
+    (_: Text, job: jobs.Job<OfferNotice>) => send_offer(mailer, shop_url, job),
+    options,
+  )
+}
+
+fn send_offer(mailer: Outbox, shop_url: Str, job: jobs.Job<OfferNotice>) {
+  (view, offer) = find_open(job.value) else return
+  subject = "An offer for bike repair {job.value.ticket_id}"
+  text = offer_wording(view, offer, shop_url)
+  verdict = mailer.send_if(recipient(view), subject, text, job.idempotency_key, () => {
+    find_open(job.value) is not none
+  })
+
+  retry_unless_sent(verdict, job.value.ticket_id, job.added_at)
+}
+
+// It's none if the offer has ended, or its ticket has been erased.
+fn find_open(notice: OfferNotice) -> (TicketView, OfferView)? {
+  view = try db.snapshot(tx => views.find(edit tx, access.visible_to_notices(), notice.ticket_id))
+  offer = try view.offers.first_where(made => made.id == notice.offer_id and made.status is :open)
+  (view, offer)
+}
+
+// The mail gives the difference and not the total, which may have moved by the time it's read.
+fn offer_wording(view: TicketView, offer: OfferView, shop_url: Str) -> Text {
+  ticket = view.summary.value
+  total_cents = offer.total_if_accepted_cents else panic("an open offer has a total")
+  replaced = view.lines.filter(line => line.id is some(id) and offer.replaces.has(id))
+  instead = if replaced.is_empty() { "" } else { "\nIn place of:\n{listed(replaced)}" }
+
+  """
+    Ticket {ticket.id}: {ticket.bike}
+    We have an offer for you: {offer.reason}
+
+    We would add:
+    {listed(offer.lines)}{instead}
+
+    It costs {difference(total_cents - ticket.estimate_cents)}. Accepting it approves the whole new total for the repair. Saying no doesn't cancel the repair.
+
+    To see that total, and accept or reject the offer, confirm this address at
+    {shop_url}
+    """
+}
+
+// ## Amounts
+
+fn listed(lines: [LineView]) -> Text {
+  lines
+    .map(line => {
+      "- {line.description}: {line.quantity} x {money(line.unit_cents)} = {money(line.total_cents)}"
+    })
+    .join("\n")
+}
+
+fn difference(cents: Int) -> Text {
+  if cents == 0 { return "the same" }
+  if cents > 0 { "{money(cents)} more" } else { "{money(-cents)} less" }
+}
+
+expect difference(9_000) == "90.00 more"
+expect difference(-5) == "0.05 less"
+expect difference(0) == "the same"
 
 fn money(cents: Int) -> Text { "{(cents / 100).with_commas()}.{(cents % 100).zero_pad(2)}" }
 

@@ -133,6 +133,23 @@ def change_while_the_relay_is_slow(ann):
         assert sent == totals, (action, sent)
 
 
+def end_an_offer_while_the_relay_is_slow(ann):
+    id = ok("POST", "/tickets", {"email": "ann@example.com", "bike": "Tourer", "problem": "Gears"})["id"]
+    ok("POST", f"/tickets/{id}/quote")
+    mailed(f"Please approve 0.00 for bike repair {id}\n")
+
+    bell = {"reason": "No bell", "lines": [{"kind": "part", "description": "Bell", "unit_cents": 500}]}
+    for ending, body, token in [("withdraw", None, MECHANIC), ("reject", None, ann), ("accept", {"total_cents": 500}, ann)]:
+        hold = threading.Barrier(2, timeout=60)
+        holds.append(hold)
+        offer = ok("POST", f"/tickets/{id}/offers", bell)["offers"][-1]
+        hold.wait()
+        ok("POST", f"/tickets/{id}/offers/{offer['id']}/{ending}", body, token=token, copy=1)
+        hold.wait()
+        hold.wait()
+        assert not any("No bell" in mail for mail in mails), ending
+
+
 def race_to_fill_the_largest_ticket(ann):
     new = {"email": "ann@example.com", "bike": "🚲" * 200, "problem": "🔧" * 4000}
     path = f"/tickets/{ok('POST', '/tickets', new)['id']}"
@@ -178,6 +195,7 @@ try:
         assert server.stdout.readline().startswith(b"ready"), open("log").read()
     ann = sign_in()
     change_while_the_relay_is_slow(ann)
+    end_an_offer_while_the_relay_is_slow(ann)
     race_to_fill_the_largest_ticket(ann)
 finally:
     for server in servers:
