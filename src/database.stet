@@ -196,5 +196,54 @@ pub Migrations is db.Schema {
           primary key (ticket_id, id))
         """,
     ).block_rollback(),
+    db.step(
+      "check_offer_values",
+      """
+        alter table offer
+          add constraint offer_status_is_known check (
+            status in ('open', 'accepted', 'rejected', 'withdrawn', 'lapsed')),
+          add constraint offered_lines_are_in_range check (
+            terms -> 'lines' is not distinct from jsonb_path_query_array(terms, '$.lines[*] ? (
+              (@.kind == "labor" || @.kind == "part")
+              && @.quantity >= 1 && @.quantity <= 100000
+              && @.unit_cents >= 0 && @.unit_cents <= 100000000)'))
+        """,
+    ),
+    db_rules.on_update(
+      "offer_ends_once",
+      "offer",
+      """
+        old.status = 'open'
+        and new.ticket_id = old.ticket_id and new.id = old.id and new.terms = old.terms
+        """,
+    ),
+    db_rules.on_delete(
+      "offer_is_kept",
+      "offer",
+      "not exists (select 1 from ticket where id = old.ticket_id)",
+    ),
+
+    // These two also stop an older build that's still running from leaving an offer open.
+    db_rules.always(
+      "open_offers_can_be_taken",
+      "ticket",
+      """
+        not exists (select 1 from offer
+          where offer.ticket_id = ticket.id and offer.status = 'open' and (
+            ticket.status not in ('quoted', 'approved', 'in_progress', 'paused')
+            or not (offer.terms -> 'replaces') <@ (
+              select coalesce(jsonb_agg(ticket_line.id), '[]') from ticket_line
+              where ticket_line.ticket_id = ticket.id and ticket_line.id <> 0)))
+        """,
+    ),
+    db_rules.on_update(
+      "edit_lapses_offers",
+      "ticket_line",
+      """
+        not exists (select 1 from offer
+          where offer.ticket_id = old.ticket_id and offer.status = 'open'
+            and (offer.terms -> 'replaces') @> to_jsonb(old.id))
+        """,
+    ),
   ]
 }

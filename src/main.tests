@@ -1359,6 +1359,35 @@ test "an edit by hand can't break the rules of a wait for parts" {
   })
 }
 
+test "an edit by hand can't change or reopen an offer, or leave one open that should lapse" {
+  with_server(() => {
+    (id, ann) = in_progress()
+    free = add_part(id, 0).int_at("lines.1.id")
+    (open, ended) = (offer_part(id, 500, replaces: [free]), offer_part(id, 600))
+    before = reject(ann, id, ended).body
+    for status in ["open", "accepted"] {
+      expect by_hand(["update offer set status = {status} where id = {ended}"])
+        .contains("offer_ends_once")
+    }
+
+    expect by_hand([
+      "update offer set terms = jsonb_set(terms, array['replaces'], '[]') where id = {open}",
+    ]).contains("offer_ends_once")
+    expect by_hand(["delete from offer where id = {ended}"]).contains("offer_is_kept")
+    expect by_hand(["update ticket set status = 'canceled'"]).contains("open_offers_can_be_taken")
+    expect by_hand(["delete from ticket_line where id = {free}"])
+      .contains("open_offers_can_be_taken")
+    expect by_hand(["update ticket_line set quantity = 2 where id = {free}"])
+      .contains("edit_lapses_offers")
+    expect ticket(id).body == before
+
+    expect by_hand([
+      "update ticket_line set quantity = 2 where id = {free}",
+      "update offer set status = 'lapsed' where id = {open}",
+    ]) == "saved"
+  })
+}
+
 test "a status that's misspelled by hand can't break the list of tickets" {
   with_server(() => {
     _ = quoted("ann", 10_000)
@@ -1390,6 +1419,34 @@ fn approval_by_hand(id: Int, total_cents: Int, time: Str = "2027-01-01") -> List
     "insert into approval values ({id}, 1, 'ann@example.com', {total_cents}, {time}::text::timestamptz)",
     "update ticket set approved_cents = {total_cents} where id = {id}",
   ]
+}
+
+fn offer_by_hand(id: Int, status: Str, offered_line: Str) -> List<sql.Statement> {
+  terms = "\{\"reason\": \"Worn\", \"lines\": [{offered_line}], \"replaces\": []}"
+  [
+    "update ticket set status = 'quoted' where id = {id}",
+    "insert into offer values ({id}, 1, {terms}::text::jsonb, {status})",
+  ]
+}
+
+test "Postgres only takes an offer's status, kinds and amounts if the server can read them" {
+  with_server(() => {
+    for status in ["open", "lapsed", "Open", "declined", ""] {
+      expect survives(id => offer_by_hand(id, status, line("part", 1)))
+        == (status is "open" | "lapsed")
+    }
+
+    for kind in ["labor", "labour", "storage"] {
+      expect survives(id => offer_by_hand(id, "open", line(kind, 1))) == (kind == "labor")
+    }
+
+    for quantity in [0, 1, 100_000, 100_001] {
+      for cents in [-1, 0, 100_000_000, 100_000_001] {
+        expect survives(id => offer_by_hand(id, "open", line("part", cents, quantity)))
+          == (1 <= quantity <= 100_000 and 0 <= cents <= 100_000_000)
+      }
+    }
+  })
 }
 
 test "Postgres only takes values that the server can read" {
