@@ -1102,6 +1102,19 @@ table Order      | path: Str {
   cancel         | "cancel"
 }
 
+type Which = oldest | newest
+
+fn Which.index(self, count: Int) -> Int {
+  if self is :oldest { 0 } else { count - 1 }
+}
+
+type OfferStep =
+  | make(Part, replaces_last: Bool)
+  | accept(Which)
+  | accept_other_total(Which)
+  | reject(Which)
+  | withdraw(Which)
+
 type Step =
   | add(Part)
   | swap_last(Part)
@@ -1111,21 +1124,71 @@ type Step =
   | approve_other_total
   | decline
   | pass_13_hours
+  | offer(OfferStep)
+
+// `serial` tells one line from another of the same price.
+data ModelLine { serial: Int, cents: Int }
+
+data ModelOffer { cents: Int, replaced: ModelLine?, status: Text = "open" }
 
 data Model {
   status: Text = "draft",
   storage_days: Int = 0,
-  parts: List<Int> = [],
+  parts: List<ModelLine> = [],
+  serials: Int = 0,
+  offers: List<ModelOffer> = [],
   approvals: List<Int> = [],
   is_waiting: Bool = false,
   hours_owed: Int = 0,
   mailed: List<Int> = [],
 }
 
-fn Model.total(self) -> Int { @parts.sum() + @storage_days * 400 }
+fn Model.total(self) -> Int { @lines().sum() }
 
 fn Model.lines(self) -> List<Int> {
-  if @storage_days > 0 { [@storage_days * 400] + @parts } else { copy @parts }
+  parts = @parts.map(part => part.cents)
+  if @storage_days > 0 { [@storage_days * 400] + parts } else { parts }
+}
+
+fn Model.add(edit self, cents: Int) {
+  @serials += 1
+  @parts.push(ModelLine { serial: @serials, cents })
+}
+
+fn Model.shown_offers(self) -> List<Text> {
+  @offers.map(made => {
+    total = @total() + made.cents - (made.replaced?.cents else 0)
+    if made.status == "open" { "{total}" } else { copy made.status }
+  })
+}
+
+fn Model.end_offer(edit self, which: Which, status: Str) -> ModelOffer? {
+  edit made = @offers.get(which.index(@offers.size)) else return none
+  if made.status != "open" { return none }
+  made.status = status
+  copy made
+}
+
+fn Model.try_offer_step(edit self, step: OfferStep) -> Bool {
+  match step {
+    :make(part, replaces_last) => {
+      if @status == "draft" or (replaces_last and @parts.is_empty()) { return false }
+      replaced = if replaces_last { @parts.last() } else { none }
+      @offers.push(ModelOffer { cents: part.cents, replaced })
+    }
+    :accept(which) => {
+      made = @end_offer(which, "accepted") else return false
+      @parts.retain(part => part != made.replaced)
+      @add(made.cents)
+      @approvals.push(@total())
+      _ = @advance(["quoted", "paused"], "approved")
+    }
+    :accept_other_total(_) => return false
+    :reject(which) => return @end_offer(which, "rejected") is not none
+    :withdraw(which) => return @end_offer(which, "withdrawn") is not none
+  }
+
+  true
 }
 
 fn Model.advance(edit self, from: [Str], to: Str) -> Bool {
@@ -1139,10 +1202,10 @@ fn Model.try_step(edit self, step: Step) -> Bool {
   if @status is "finished" | "declined" | "canceled" { return step is :pass_13_hours }
 
   match step {
-    :add(part) => @parts.push(part.cents)
+    :add(part) => @add(part.cents)
     :swap_last(part) => {
       _ = @parts.pop() else return false
-      @parts.push(part.cents)
+      @add(part.cents)
     }
     :remove_first => {
       if @lines().is_empty() { return false }
@@ -1164,6 +1227,7 @@ fn Model.try_step(edit self, step: Step) -> Bool {
     :approve_other_total => return false
     :decline => return @advance(["quoted", "paused"], "declined")
     :pass_13_hours => @hours_owed += 13
+    :offer(on_offer) => return @try_offer_step(on_offer)
   }
 
   true
@@ -1187,6 +1251,13 @@ fn Model.take_step(edit self, step: Step) -> Bool {
     @mailed.push(@total())
   }
 
+  for edit made in @offers {
+    is_gone = made.replaced is some(replaced) and not @parts.has(replaced)
+    if made.status == "open" and (is_gone or @status is "finished" | "declined" | "canceled") {
+      made.status = "lapsed"
+    }
+  }
+
   true
 }
 
@@ -1207,11 +1278,37 @@ fn send_step(step: Step, id: Int, ann: TestClient) -> Bool {
       pass(13h)
       return true
     }
+    :offer(on_offer) => send_offer_step(on_offer, seen, ann)
   }
 
   expect reply.status() < 500
   if reply.status() >= 400 { expect ticket(id).body == seen.body }
   reply.status() < 300
+}
+
+fn send_offer_step(step: OfferStep, seen: Reply, ann: TestClient) -> Reply {
+  id = seen.int_at("id")
+  match step {
+    :make(part, replaces_last) => {
+      last_id = column(seen, "lines", "id").last() else 999
+      offer(id, [line("part", part.cents)], if replaces_last { [last_id] } else { List<Int>() })
+    }
+    :accept(which) => accept(ann, id, chosen_id(seen, which), chosen_total(seen, which))
+    :accept_other_total(which) =>
+      accept(ann, id, chosen_id(seen, which), chosen_total(seen, which) + 1)
+    :reject(which) => reject(ann, id, chosen_id(seen, which))
+    :withdraw(which) => withdraw(id, chosen_id(seen, which))
+  }
+}
+
+fn chosen_id(seen: Reply, which: Which) -> Int {
+  column(seen, "offers", "id").get(which.index(seen.int_at("offers.size"))) else 999
+}
+
+// If the offer has no total, this is the estimate.
+fn chosen_total(seen: Reply, which: Which) -> Int {
+  offers(seen).get(which.index(seen.int_at("offers.size")))?.to_int()
+    else seen.int_at("estimate_cents")
 }
 
 fn column(shown: Reply, list: Str, field: Str) -> List<Int> {
@@ -1234,7 +1331,19 @@ type Steps = List<Step> where it.size <= 12
 
 test "the server agrees with a plain model of a ticket" (begun: OpeningSize, steps: Steps) {
   set_time_limit(5m)
-  all_steps = opening[..begun] + steps
+  compare_with_model(opening[..begun] + steps)
+}
+
+type Turns = List<(Step, OfferStep)> where it.size <= 4
+
+test "the server agrees with that model once there are offers" (begun: OpeningSize, turns: Turns) {
+  set_time_limit(5m)
+  substitutes: List<Step> = [:offer(:make(:tire, true)), :offer(:make(:wheel, true))]
+  steps = turns.flat_map(((step, on_offer)) => [Step.offer(on_offer), step])
+  compare_with_model(opening[..begun] + substitutes + steps)
+}
+
+fn compare_with_model(all_steps: [Step]) {
   with_server(() => {
     (bos, id, ann) = (quoted("bo", 500), take_in("ann"), confirmed("ann"))
     (untouched, since) = (ticket(bos).body, checkpoint())
@@ -1247,11 +1356,15 @@ test "the server agrees with a plain model of a ticket" (begun: OpeningSize, ste
       expect seen.int_at("estimate_cents") == model.total()
       expect column(seen, "lines", "total_cents") == model.lines()
       expect column(seen, "approvals", "total_cents") == model.approvals
-      expect becomes_true(20s, () => mailed_totals(since) == model.mailed)
+      expect offers(seen) == model.shown_offers()
+      expect becomes_true(20s, () => {
+        mailed_totals(since) == model.mailed and offer_mails(since).size == model.offers.size
+      })
     }
 
     wait(2s)
     expect mailed_totals(since) == model.mailed and ticket(bos).body == untouched
+    expect offer_mails(since).size == model.offers.size
   })
 }
 
