@@ -181,6 +181,35 @@ def race_to_fill_the_largest_ticket(ann):
     assert [approval["total_cents"] for approval in ticket["approvals"]] == [10_000, total]
 
 
+def race_over_the_largest_offers(ann):
+    new = {"email": "ann@example.com", "bike": "🚲" * 200, "problem": "🔧" * 4000}
+    id = ok("POST", "/tickets", new)["id"]
+    path = f"/tickets/{id}"
+    part = {"kind": "part", "description": "🔩" * 200, "quantity": 50, "unit_cents": 100_000_000}
+    for _ in range(200):
+        ticket = ok("POST", f"{path}/lines", part)
+    ok("POST", f"{path}/quote")
+
+    # Each offer replaces every line, so accepting one lapses the rest.
+    offer = {"reason": "🛞" * 200, "lines": [part] * 20, "replaces": [line["id"] for line in ticket["lines"]]}
+    with ThreadPoolExecutor(4) as pool:
+        replies = list(pool.map(lambda i: call("POST", f"{path}/offers", offer, copy=i % 2), range(53)))
+    assert sorted((status, reply.get("code")) for status, reply in replies) == [(201, None)] * 50 + [(409, "too_many_offers")] * 3
+    assert ok("GET", "/tickets", token=ann)["items"][0]["open_offers"] == 50
+    mailed(r"It costs 9,000,000,000\.00 less")
+
+    total = 20 * 5_000_000_000
+    offers = ok("GET", path, token=ann)["offers"]
+    with ThreadPoolExecutor(8) as pool:
+        accept = lambda i: call("POST", f"{path}/offers/{offers[i // 2]['id']}/accept", {"total_cents": total}, token=ann, copy=i % 2)[0]
+        statuses = list(pool.map(accept, range(8)))
+    assert sorted(statuses) == [200] + [409] * 7, statuses
+
+    ticket = ok("POST", f"{path}/start")
+    assert sorted(offer["status"] for offer in ticket["offers"]) == ["accepted"] + ["lapsed"] * 49
+    assert len(ticket["lines"]) == 20 and [approval["total_cents"] for approval in ticket["approvals"]] == [total]
+
+
 socketserver.ThreadingTCPServer.allow_reuse_address = True
 relay = socketserver.ThreadingTCPServer(("127.0.0.1", RELAY_PORT), Relay)
 relay.daemon_threads = True
@@ -197,6 +226,7 @@ try:
     change_while_the_relay_is_slow(ann)
     end_an_offer_while_the_relay_is_slow(ann)
     race_to_fill_the_largest_ticket(ann)
+    race_over_the_largest_offers(ann)
 finally:
     for server in servers:
         server.terminate()
