@@ -89,6 +89,11 @@ fn apply(edit tx: Tx, id: Int, action: Action) {
     }
   }
 
+  // So is the mail for a new offer.
+  claim if succeeds and action is :work(:make_offer(_)) {
+    notices.queue_offer(ticket_id: id) returned _
+  }
+
   now = Clock.now()
   (should_mail, saved) = db_group.update(
     edit tx,
@@ -108,6 +113,10 @@ fn apply(edit tx: Tx, id: Int, action: Action) {
 
       // All that a stranger learns of a ticket is that it wasn't found.
       claim if action is :answer(answer) and answer.email != (old stored).ticket.email {
+        fails refusal and identical(refusal, error.not_found())
+      }
+
+      claim if action is :answer_offer(answer) and answer.email != (old stored).ticket.email {
         fails refusal and identical(refusal, error.not_found())
       }
 

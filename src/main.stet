@@ -52,6 +52,29 @@ claim before Repair.apply(_, action, _) inside http.run_route, storage.add_day {
   }
 }
 
+// So is an answer to an offer, which is also for the offer in its path.
+claim before changes.apply(_, _, action) inside http.run_route, storage.add_day {
+  if action is :answer_offer(answer) {
+    any http.SignedIn<Text>.owner(caller) returned owner {
+      caller.role == Int(Role.customer) and owner.id == answer.email
+    }
+  }
+}
+
+claim before changes.apply(_, _, action) inside http.run_route, storage.add_day {
+  if action is :answer_offer(answer) and answer.choice is :accept(shown_cents) {
+    any http.has_read<answers.ShownTotal>(_, _, sent) returned _ { sent.total_cents == shown_cents }
+  }
+}
+
+claim before changes.apply(_, _, action) inside http.run_route, storage.add_day {
+  if action is :answer_offer(answer) {
+    any http.has_read<Int>(_, name, sent) returned _ {
+      name == "offer_id" and sent == answer.offer_id
+    }
+  }
+}
+
 // Only a mechanic's request does work on a ticket.
 claim before changes.apply(_, _, action) inside http.run_route, storage.add_day {
   if action is :work(_) { http.Call<access.Mechanic>.verified returned _ }

@@ -151,6 +151,8 @@ OfferNotices is jobs_sql.Queue<Text> {
 }
 
 pub fn queue_offer(edit tx: Tx, ticket_id: Int, offer_id: Int) {
+  claim if succeeds { jobs_sql.Queue.add returned _ }
+
   OfferNotices {}.add(edit tx, "{ticket_id}", OfferNotice { ticket_id, offer_id })
 }
 
@@ -163,6 +165,34 @@ pub fn deliver_offers(mailer: Outbox, shop_url: Str) {
 }
 
 fn send_offer(mailer: Outbox, shop_url: Str, job: jobs.Job<OfferNotice>) {
+  // Only this job's offer is mailed, to its ticket's own address, and only if it was open.
+  claim before offer_wording(view, offer, _) {
+    any views.find(_, _, id) returned some(found) {
+      id == job.value.ticket_id
+        and identical(found, view)
+        and view.offers.any(made => identical(made, offer))
+        and offer.id == job.value.offer_id
+        and offer.status is :open
+    }
+  }
+
+  claim before Outbox.send_if(_, to, _, text, _, _) {
+    any offer_wording(view, _, _) returned written {
+      written == text and smtp.Address.parse(view.summary.value.email) == to
+    }
+  }
+
+  // The job only succeeds if the relay has taken the mail, or the offer has ended or is gone.
+  claim if succeeds {
+    mail.try_send_smtp_if returned :done(_) or any views.find(_, _, id) returned found {
+      id == job.value.ticket_id
+        and not (found is some(view)
+          and view.offers.any(made => made.id == job.value.offer_id and made.status is :open))
+    }
+  }
+
+  claim never uses mail.try_send_smtp
+
   (view, offer) = find_open(job.value) else return
   subject = "An offer for bike repair {job.value.ticket_id}"
   text = offer_wording(view, offer, shop_url)

@@ -19,13 +19,137 @@ pub type Choice = accept(shown_cents: Int) | reject
 // `email` is the caller's confirmed address.
 pub data OfferAnswer { email: Text, offer_id: Int, choice: Choice }
 
+// ## What the claims expect of an offer
+
+// The lines offered, less the lines replaced.
+spec fn Terms.rise(self, lines: Map<Int, Line>) -> Int {
+  @lines.sum(line => line.quantity * line.unit_cents)
+    - @replaces.keys().sum(id => cents_of(lines, id))
+}
+
+spec fn sum_of(lines: Map<Int, Line>) -> Int {
+  maps.sum(lines, line => line.quantity * line.unit_cents)
+}
+
+spec fn cents_of(lines: Map<Int, Line>, id: Int) -> Int {
+  if lines.get(id) is some(line) { line.quantity * line.unit_cents } else { 0 }
+}
+
+spec fn copies(lines: Map<Int, Line>, like: Line) -> Int { maps.count(lines, line => line == like) }
+
+// How many more lines just like this one a ticket would have.
+spec fn Terms.more_copies(self, lines: Map<Int, Line>, like: Line) -> Int {
+  @lines.count(line => line == like) - @replaces.keys().count(id => lines.get(id) == like)
+}
+
+spec fn Repair.has_room_for_all(self, terms: Terms) -> Bool {
+  maps.count(@lines, line => line.kind is not :storage) - terms.replaces.size + terms.lines.size
+      <= 200
+    and @has_room_for(terms.rise(@lines))
+}
+
+// The terms of the offer that this action asks to accept, if any.
+spec fn Repair.terms_to_accept(self, action: Action) -> Terms? {
+  if action is :answer_offer(answer) and answer.choice is :accept(_) {
+    @offers.get(answer.offer_id)?.terms.value
+  } else {
+    none
+  }
+}
+
+spec fn Repair.allows_answer(self, answer: OfferAnswer) -> Bool {
+  answer.email == @ticket.email
+    and @offers.get(answer.offer_id) is some(offer)
+    and offer.status is :open
+    and match answer.choice {
+      :accept(shown_cents) => @has_room_for_all(offer.terms.value)
+        and shown_cents == @ticket.estimate_cents + offer.terms.value.rise(@lines)
+      :reject => true
+    }
+}
+
+// What becomes of an offer that was open, given the action and the repair that it left.
+spec fn Repair.offer_status_after(self, action: Action, id: Int, terms: Terms) -> OfferStatus {
+  match action {
+    :answer_offer(answer) if answer.offer_id == id => if answer.choice is :reject {
+      :rejected
+    } else {
+      :accepted
+    }
+    :work(:withdraw_offer(named)) if named == id => :withdrawn
+    :work(:replace_line(edited, _)) if terms.replaces.has(edited) => :lapsed
+    _ if @ticket.status is :finished | :declined | :canceled => :lapsed
+    else => if terms.replaces.all(replaced => @lines.has(replaced)) { :open } else { :lapsed }
+  }
+}
+
+// ## Making and ending an offer
+
 fn Terms.apply_to(self, edit lines: Map<Int, Line>) {
-  for line in @lines { add_line(edit lines, line) }
-  for id in @replaces.keys() { _ = lines.swap_remove(id) }
+  spec was = old lines
+  spec fits = @replaces.all(id => was.has(id))
+
+  claim every id: Int {
+    if @replaces.has(id) { not lines.has(id) }
+  }
+
+  claim every id: Int {
+    if (was.has(id) or id == storage_id) and not @replaces.has(id) { lines.get(id) == was.get(id) }
+  }
+
+  claim every id: Int {
+    if not was.has(id) and lines.get(id) is some(added) { @lines.has(added) }
+  }
+
+  claim if fits { lines.size == was.size + @lines.size - @replaces.size }
+  claim if fits { sum_of(lines) == sum_of(was) + @rise(was) }
+  claim every like: Line {
+    if fits {
+      copies(lines, like) == copies(was, like) + @more_copies(was, like)
+    }
+  }
+
+  for at, line in @lines {
+    invariant lines.size == was.size + at
+    invariant sum_of(lines)
+      == sum_of(was) + @lines[..at].sum(added => added.quantity * added.unit_cents)
+    invariant every id: Int {
+      if was.has(id) or id == storage_id { lines.get(id) == was.get(id) }
+    }
+
+    invariant every like: Line {
+      copies(lines, like) == copies(was, like) + @lines[..at].count(added => added == like)
+    }
+
+    add_line(edit lines, line)
+  }
+
+  spec grown = lines
+  ids = @replaces.keys()
+  for at, id in ids {
+    invariant every other: Int {
+      lines.get(other) == if ids[..at].has(other) { none } else { grown.get(other) }
+    }
+
+    invariant if fits { lines.size == grown.size - at }
+    invariant if fits {
+      sum_of(lines) == sum_of(grown) - ids[..at].sum(gone => cents_of(was, gone))
+    }
+
+    invariant every like: Line {
+      if fits {
+        copies(lines, like) == copies(grown, like) - ids[..at].count(gone => was.get(gone) == like)
+      }
+    }
+
+    _ = lines.swap_remove(id)
+  }
 }
 
 // The estimate that a ticket with these lines would have if the offer were accepted.
 pub fn Terms.total_with(self, lines: Map<Int, Line>) -> Int {
+  claim if @replaces.all(id => lines.has(id)) { result == sum_of(lines) + @rise(lines) }
+
   var changed = copy lines
   @apply_to(edit changed)
   Int(maps.sum(changed, line => line.cents()))
@@ -67,7 +191,7 @@ fn Repair.take_offer_answer(edit self, answer: OfferAnswer, now: Moment) {
 
 fn Repair.end_offer(edit self, id: Int, status: OfferStatus) {
   edit offer = @offers.get(id) else fail Refusal.no_such_offer
-  if offer.status is not :open { fail Refusal.offer_closed }
+  if offer.status is not :open or @ticket.status.is_closed { fail Refusal.offer_closed }
   offer.status = status
 }
 

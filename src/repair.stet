@@ -156,22 +156,6 @@ spec fn Repair.has_room_for(self, more_cents: Int) -> Bool {
   @ticket.estimate_cents + more_cents <= 1_000_000_000_000
 }
 
-// The lines offered, less the lines replaced.
-spec fn Terms.rise(self, lines: Map<Int, Line>) -> Int {
-  @lines.sum(line => line.quantity * line.unit_cents)
-    - @replaces.keys().sum(id => cents_of(lines, id))
-}
-
-spec fn cents_of(lines: Map<Int, Line>, id: Int) -> Int {
-  if lines.get(id) is some(line) { line.quantity * line.unit_cents } else { 0 }
-}
-
-spec fn Repair.has_room_for_all(self, terms: Terms) -> Bool {
-  maps.count(@lines, line => line.kind is not :storage) - terms.replaces.size + terms.lines.size
-      <= 200
-    and @has_room_for(terms.rise(@lines))
-}
-
 spec fn Repair.allows(self, work: Work) -> Bool {
   @ticket.status is not :finished | :declined | :canceled and match work {
     :add_line(line) => line.kind is :labor | :part
@@ -205,6 +189,8 @@ spec fn Repair.owes_storage(self, now: Moment) -> Bool {
 spec fn Action.status_after(self, status: Status) -> Status {
   match self {
     :answer(answer) => if answer.decision is :approve { :approved } else { :declined }
+    :answer_offer(answer) if answer.choice is :accept(_) and status is :quoted | :paused =>
+      :approved
     :work(:quote) => :quoted
     :work(:start) => :in_progress
     :work(:wait_for_parts) if status is :in_progress => :approved
@@ -229,6 +215,7 @@ spec fn Action.names_line(self, id: Int) -> Bool {
 pub fn Repair.apply(edit self, action: Action, now: Moment) -> Bool {
   spec was = old self
   spec is_done = succeeds and was.is_valid()
+  spec accepted = was.terms_to_accept(action)
 
   claim if is_done { @adds_up() }
   claim if is_done {
@@ -236,6 +223,7 @@ pub fn Repair.apply(edit self, action: Action, now: Moment) -> Bool {
   }
 
   claim if is_done { @has_orderly_storage() }
+  claim if is_done { @has_orderly_offers() }
   claim if is_done { @is_valid() }
 
   // No bike is worked on, or handed back, at over 110 percent of the last total that its owner
@@ -246,17 +234,25 @@ pub fn Repair.apply(edit self, action: Action, now: Moment) -> Bool {
       and 10 * maps.sum(@lines, line => line.quantity * line.unit_cents) <= 11 * last.total_cents
   }
 
-  // An action leaves every line as it was, apart from the one that it names.
+  // An action leaves every line as it was, apart from those that it or its offer names.
   claim every id: Int {
-    if succeeds and was.lines.has(id) and not action.names_line(id) {
+    if succeeds
+        and was.lines.has(id)
+        and not action.names_line(id)
+        and not (accepted is some(terms) and terms.replaces.has(id)) {
       @lines.get(id) == was.lines.get(id)
     }
   }
 
-  // No line appears, other than the one that a mechanic adds or the one for storage.
+  // No line appears, other than the one that a mechanic adds, the one for storage, or those of
+  // the offer that's accepted.
   claim every id: Int {
     if succeeds and not was.lines.has(id) and @lines.get(id) is some(added) {
-      if id == storage_id { action is :add_storage_day } else { action == :work(:add_line(added)) }
+      if id == storage_id {
+        action is :add_storage_day
+      } else {
+        action == :work(:add_line(added)) or (accepted is some(terms) and terms.lines.has(added))
+      }
     }
   }
 
@@ -273,6 +269,9 @@ pub fn Repair.apply(edit self, action: Action, now: Moment) -> Bool {
         and not @lines.has(id)
         and rise == -removed.quantity * removed.unit_cents
       :add_storage_day => rise == was.ticket.storage_cents_per_day
+      _ if accepted is some(terms) => terms.replaces.all(id => not @lines.has(id))
+        and @lines.size == was.lines.size + terms.lines.size - terms.replaces.size
+        and rise == terms.rise(was.lines)
       else => rise == 0
     }
   }
@@ -280,13 +279,15 @@ pub fn Repair.apply(edit self, action: Action, now: Moment) -> Bool {
   // Work on an approved ticket pauses it just when the estimate goes over that limit.
   claim if is_done
       and was.ticket.status is :approved | :in_progress
+      and accepted is none
       and was.ticket.approved_cents is some(approved) {
     (@ticket.status is :paused) == (10 * @ticket.estimate_cents > 11 * approved)
   }
 
-  // Only an answer or a cancellation ends the wait for an answer.
+  // Only an answer, an accepted offer or a cancellation ends the wait for an answer.
   claim if is_done
       and was.ticket.status is :quoted | :paused
+      and accepted is none
       and action is not :answer(_) | :work(:cancel) {
     @ticket.status == was.ticket.status
   }
@@ -302,6 +303,16 @@ pub fn Repair.apply(edit self, action: Action, now: Moment) -> Bool {
   // A stranger's answer gets one refusal, whatever the ticket's status and total are.
   claim if action is :answer(answer) and answer.email != was.ticket.email {
     fails :not_their_ticket
+  }
+
+  claim if action is :answer_offer(answer) and answer.email != was.ticket.email {
+    fails :not_their_ticket
+  }
+
+  // An offer is answered just when it's open, and from the ticket's address. Accepting also takes
+  // the exact total that would result, and room for it.
+  claim if was.is_valid() and action is :answer_offer(answer) {
+    succeeds == (was.allows_answer(answer) and not was.owes_storage(now))
   }
 
   // Nothing else is refused without a reason either, and nothing that has one gets through.
@@ -327,6 +338,14 @@ pub fn Repair.apply(edit self, action: Action, now: Moment) -> Bool {
         and added.email == answer.email
         and added.approved_at == now
         and added.total_cents == answer.shown_cents
+    } else if action is :answer_offer(answer) and answer.choice is :accept(shown_cents) {
+      @ticket.status is :approved | :in_progress
+        and @ticket.estimate_cents == shown_cents
+        and @approvals.size == was.approvals.size + 1
+        and @approvals.get(@approvals.size) is some(added)
+        and added.email == answer.email
+        and added.approved_at == now
+        and added.total_cents == shown_cents
     } else {
       @approvals.size == was.approvals.size
     }
@@ -398,6 +417,49 @@ pub fn Repair.apply(edit self, action: Action, now: Moment) -> Bool {
     }
   }
 
+  // An offer that isn't accepted costs nothing, and neither stops nor starts the work.
+  claim if is_done
+      and accepted is none
+      and action is :work(:make_offer(_) | :withdraw_offer(_)) | :answer_offer(_) {
+    identical(self, Repair { ..was, offers: @offers })
+  }
+
+  // Accepting one adds each of its lines once.
+  claim every like: Line {
+    if is_done and accepted is some(terms) {
+      copies(@lines, like) == copies(was.lines, like) + terms.more_copies(was.lines, like)
+    }
+  }
+
+  // No offer is ever edited or removed, and one that has ended stays as it is.
+  claim every id: Int {
+    if succeeds and was.offers.get(id) is some(before) {
+      @offers.get(id) is some(after)
+        and identical(after.terms, before.terms)
+        and (before.status is :open or after.status == before.status)
+    }
+  }
+
+  // An open offer ends just when it's answered or withdrawn, or has to lapse.
+  claim every id: Int {
+    if is_done and was.offers.get(id) is some(before) and before.status is :open {
+      @offers.get(id)?.status == @offer_status_after(action, id, before.terms.value)
+    }
+  }
+
+  // No offer appears, other than the one that a mechanic makes, which is open.
+  claim if succeeds {
+    @offers.size == was.offers.size + if action is :work(:make_offer(_)) { 1 } else { 0 }
+  }
+
+  claim every id: Int {
+    if succeeds and not was.offers.has(id) and @offers.get(id) is some(made) {
+      action is :work(:make_offer(terms))
+        and identical(made.terms.value, terms)
+        and made.status is :open
+    }
+  }
+
   // The customer is asked just when there's a new question: a quote, a pause, or another total.
   claim if succeeds {
     result
@@ -418,6 +480,16 @@ pub fn Repair.apply(edit self, action: Action, now: Moment) -> Bool {
   }
 
   @ticket.update_wait(now)
+
+  // This is the part of the rule for open offers that lapsing doesn't see to.
+  prove every _, offer in @offers {
+    if was.is_valid() and offer.status is :open {
+      @ticket.status is not :draft
+        and offer.terms.value.lines.all(line => line.kind is not :storage)
+        and not offer.terms.value.replaces.has(storage_id)
+    }
+  }
+
   @lapse_offers(edited_id: if action is :work(:replace_line(id, _)) { id } else { none })
   @ticket.status.awaits_answer and @ticket.total_to_answer() != asked_before
 }
