@@ -1,7 +1,8 @@
 # Notes
 
 ## Open questions
-None.
+- What should correcting an address do once the old address has approved the ticket? That may have been a stranger, so by rule 2 the work can't go on, and by rule 4 the approval can't be rewritten. Today the correction is made, and the work stops until the new address approves. The other choice is to refuse it.
+- May the new address see who gave such an approval? Today the ticket shows all of its approvals, each with its address.
 
 ## Rules that must always hold
 1. My estimate is the sum of my ticket's lines, to the cent.
@@ -13,6 +14,8 @@ None.
 7. An offer that I haven't accepted costs me nothing: it never changes my lines, estimate or approvals, and never stops or starts the work.
 8. Only I can accept or reject an offer, and no other customer can see it. Accepting changes just the lines that it showed, once, and approves exactly the total that I was shown.
 9. An offer is never edited. One that has ended never opens again, or ends in another way.
+10. Only a mechanic can correct a ticket's address, and the correction itself never changes the lines or the estimate.
+11. Once a ticket has been corrected, its mail goes to the new address, including mail that was still waiting to be sent.
 
 ## Other rules that a user would notice
 - The first quote is approved online, like any other total. Nobody can approve at the counter.
@@ -25,7 +28,6 @@ None.
 - All of a ticket's storage days are one line. A mechanic can remove it to waive them, but can't add or edit it.
 - An approval doesn't restart the work. A mechanic does.
 - A customer can see their ticket from the moment it's taken in, and can only approve or decline it while it's quoted or paused.
-- A ticket's address can't be changed. If it was mistyped, cancel the ticket and take the bike in again.
 - Addresses are ASCII, with a domain name that has a dot in it, and case doesn't matter. After five codes an address has to wait 12 minutes for each further one, and a request in that time is accepted but sends nothing. One client may ask for 600 codes an hour, and try 600. Each copy of the server keeps its own counts.
 - An address with no ticket is sent a code too, so that nothing tells who has one. Strangers' codes queue with customers'.
 - A customer has up to 20 sessions, and another ends the one that was used least recently.
@@ -35,6 +37,13 @@ None.
 - A browser can only call this API from the same origin, as through one proxy.
 - No route deletes a ticket. To erase one by hand, delete its approvals, its lines and the ticket in one transaction. Its offers go with it.
 - The log names the caller of each write, so it has customers' addresses. Erasing a ticket doesn't erase those lines.
+
+### Correcting an address
+- A mechanic can correct the address of any open ticket. It keeps its number, lines, offers and storage price, and the old address can no longer see or answer it. Other tickets and sessions stay as they are.
+- An approval only counts while it's the ticket's last, and is by the ticket's address. Otherwise `approved_cents` is null. So a correction takes an approved or started ticket back to quoted, and a paused one stays paused. Changing the address back doesn't restart the work.
+- A wait for parts goes on, but its storage stops until the new address approves. Days that were already due are added first, and stay, as do the lines of an offer that the old address accepted.
+- The new address is mailed the total if it awaits an answer, and each open offer, in place of any mail that was waiting. The old address isn't told. A mail can be called back until its last line goes to the relay, and not after.
+- Giving the address that an open ticket already has, in any case of letters, changes nothing and mails nothing. A closed ticket gets `wrong_status` even then.
 
 ### Offers
 - An offer has a reason of 1 to 200 characters and 1 to 20 labor or parts lines, and may replace any of the ticket's labor or parts lines, each named once. Naming the storage line's id gets 400, even while the ticket has no storage days.
