@@ -245,5 +245,40 @@ pub Migrations is db.Schema {
             and (offer.terms -> 'replaces') @> to_jsonb(old.id))
         """,
     ),
+
+    // An address can now be corrected, so these three take over from the three that are dropped
+    // below. An approval by an earlier address is kept, but doesn't count.
+    db_rules.always(
+      "owners_last_approval_counts",
+      "ticket",
+      """
+        approved_cents is not distinct from
+          (select case when email = ticket.email then total_cents end from approval
+            where ticket_id = ticket.id order by number desc limit 1)
+        """,
+    ),
+    db_rules.always(
+      "approvals_are_numbered",
+      "ticket",
+      """
+        (select coalesce(max(number), 0) = count(*) from approval where ticket_id = ticket.id)
+        and not exists (select 1 from approval where ticket_id = ticket.id and number < 1)
+        """,
+    ),
+    db_rules.on_update(
+      "new_address_is_asked",
+      "ticket",
+      """
+        new.email = old.email
+        or (old.status not in ('finished', 'declined', 'canceled')
+          and new.status in ('draft', 'quoted', 'paused'))
+        """,
+    ),
+    db_rules.drop("last_approval_counts"),
+    db_rules.drop("approvals_are_in_order"),
+
+    // An older build couldn't change a ticket that an earlier address had approved, and could
+    // finish sending a mail to that address, so it mustn't start.
+    db_rules.drop("address_is_final").block_rollback(),
   ]
 }

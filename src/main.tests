@@ -1081,6 +1081,195 @@ test "whatever fails, a retried offer is made once and mailed" {
   })
 }
 
+// ## Correcting an address
+
+fn correct(id: Int, email: Str, client: TestClient = mechanic()) -> Reply {
+  client.put("/tickets/{id}/email", json.object().put("email", email).finish())
+}
+
+fn correct_to_ann(id: Int) -> Reply { correct(id, "ann@example.com") }
+
+fn listed_ids(client: TestClient) -> List<Int> { column(client.get("/tickets"), "items", "id") }
+
+test "a corrected draft keeps all but its address, and its quote goes to the new one" {
+  with_server(() => {
+    (since, id) = (checkpoint(), take_in("anne"))
+    before = add_part(id, 3_000)
+    corrected = correct(id, "Ann@Example.com")
+    expect corrected.status() == 200 and corrected.text_at("status") == "draft"
+    expect corrected.body == before.body.replace("anne@example.com", "ann@example.com")
+    expect consistently(5s, () => since.outgoing_calls("MAIL").is_empty())
+
+    _ = tell(id, "quote")
+    expect becomes_true(20s, () => mailed_totals(since) == [3_000])
+    expect consistently(5s, () => since.outgoing_calls("MAIL").size == 1)
+  })
+}
+
+test "a corrected quote moves from the old address to the new one" {
+  with_server(() => {
+    (id, ann, anne) = (quoted("anne", 8_000), confirmed("ann"), confirmed("anne"))
+    expect correct_to_ann(id).text_at("status") == "quoted"
+
+    expect listed_ids(ann) == [id] and listed_ids(anne).is_empty()
+    expect anne.get("/tickets/{id}").status() == 404
+    for decision in ["approve", "decline"] {
+      expect answer(anne, id, decision, 8_000).status() == 404
+    }
+
+    approved = answer(ann, id, "approve", 8_000)
+    expect approved_totals(approved) == [8_000]
+    expect approved.text_at("approvals.0.email") == "ann@example.com"
+  })
+}
+
+test "a corrected ticket's offers are the new address's to answer" {
+  with_server(() => {
+    (id, ann, anne) = (quoted("anne", 8_000), confirmed("ann"), confirmed("anne"))
+    wheel = last_offer_id(offer_wheel(id))
+    _ = withdraw(id, offer_part(id, 1_500))
+    expect offers(correct_to_ann(id)) == ["17000", "withdrawn"]
+
+    expect reject(anne, id, wheel).status() == 404
+    expect accept(anne, id, wheel, 17_000).status() == 404
+    expect accept(ann, id, wheel, 17_000).text_at("status") == "approved"
+  })
+}
+
+test "giving the address that a ticket has changes nothing and mails nothing" {
+  with_server(() => {
+    (id, anne) = (quoted("anne", 8_000), confirmed("anne"))
+    _ = offer_wheel(id)
+    if each(false, true) { _ = (answer(anne, id, "approve", 8_000), tell(id, "start")) }
+    wait(5s)
+
+    (since, before) = (checkpoint(), ticket(id))
+    same = correct(id, "ANNE@example.com")
+    expect same.status() == 200 and same.body == before.body
+    expect consistently(5s, () => since.outgoing_calls("MAIL").is_empty())
+  })
+}
+
+test "a correction needs a mechanic, a real address and an open ticket" {
+  with_server(() => {
+    (id, ann, anne) = (take_in("anne"), confirmed("ann"), confirmed("anne"))
+    for email in ["ann@gmail", ""] { expect correct(id, email).status() == 400 }
+    for customer in [ann, anne] {
+      expect correct(id, "ann@example.com", customer).status() == 403
+    }
+
+    expect correct(id, "ann@example.com", anonymous()).status() == 401
+    expect correct_to_ann(999).status() == 404
+
+    (declined, finished) = (quoted("anne", 100), quoted("anne", 100))
+    _ = (answer(anne, declined, "decline", 100), answer(anne, finished, "approve", 100))
+    _ = (tell(id, "cancel"), tell(finished, "start"), tell(finished, "finish"))
+    for closed in [id, declined, finished] {
+      expect conflict(correct_to_ann(closed)) == "wrong_status"
+      expect conflict(correct(closed, "anne@example.com")) == "wrong_status"
+      expect ticket(closed).text_at("email") == "anne@example.com"
+    }
+  })
+}
+
+test "a correction leaves the old address its session and its own tickets" {
+  with_server(() => {
+    (id, hers) = (quoted("anne", 8_000), quoted("anne", 500))
+    (ann, anne) = (confirmed("ann"), confirmed("anne"))
+    _ = correct_to_ann(id)
+    expect listed_ids(anne) == [hers] and anne.get("/tickets/{hers}").status() == 200
+    expect answer(anne, hers, "approve", 500).text_at("status") == "approved"
+    expect listed_ids(ann) == [id] and ann.get("/tickets/{hers}").status() == 404
+  })
+}
+
+test "an approval by the old address is kept, but no work goes on until the new one approves" {
+  with_server(() => {
+    (id, ann, anne) = (quoted("anne", 8_000), confirmed("ann"), confirmed("anne"))
+    wheel = last_offer_id(offer_wheel(id))
+    _ = accept(anne, id, wheel, 17_000)
+    (was, status) = each(("approved", "quoted"), ("in_progress", "quoted"), ("paused", "paused"))
+    if was != "approved" { _ = tell(id, "start") }
+    before = add_part(id, if was == "paused" { 5_000 } else { 0 })
+    expect before.text_at("status") == was
+
+    corrected = correct_to_ann(id)
+    expect corrected.text_at("status") == status and corrected.json_at("approved_cents") == "null"
+    for kept in ["lines", "estimate_cents", "approvals", "offers"] {
+      expect corrected.json_at(kept) == before.json_at(kept)
+    }
+
+    for work in ["start", "finish"] { expect conflict(tell(id, work)) == "wrong_status" }
+    total = before.int_at("estimate_cents")
+    approved = answer(ann, id, "approve", total)
+    expect approved_totals(approved) == [17_000, total]
+    expect approved.json_at("approvals.0") == before.json_at("approvals.0")
+    expect approved.text_at("approvals.1.email") == "ann@example.com"
+    expect tell(id, "start").text_at("status") == "in_progress"
+  })
+}
+
+test "a correction keeps the storage days that were due, and stops storage until it's approved" {
+  with_server(() => {
+    (id, ann) = (quoted("anne", 10_000), confirmed("ann"))
+    _ = (answer(confirmed("anne"), id, "approve", 10_000), tell(id, "wait-for-parts"))
+    kill()
+    move_clock(60h)
+    start(["STORAGE_CENTS_PER_DAY=900"])
+
+    corrected = correct_to_ann(id)
+    expect line_totals(corrected) == [800, 10_000] and corrected.text_at("status") == "quoted"
+    expect corrected.json_at("is_waiting_for_parts") == "true"
+    pass(day * 2)
+    expect answer(ann, id, "approve", 10_800).status() == 200
+    pass(day)
+    expect line_totals(ticket(id)) == [1_200, 10_000]
+  })
+}
+
+test "a retry from before a correction neither undoes it nor shows the old address the ticket" {
+  with_server(() => {
+    id = quoted("an", 8_000)
+    max = mechanic().with_header("idempotency-key", "first")
+    anne = confirmed("anne").with_header("idempotency-key", "approval")
+    _ = correct(id, "anne@example.com", max)
+    expect answer(anne, id, "approve", 8_000).status() == 200
+
+    corrected = correct_to_ann(id)
+    expect conflict(answer(anne, id, "approve", 8_000)) == "already_done"
+    expect correct(id, "anne@example.com", max).body == corrected.body
+  })
+}
+
+test "an approval that races a correction and a start never leaves the work going" {
+  with_server(() => {
+    (id, anne) = (quoted("anne", 8_000), confirmed("anne"))
+    delay = each(0ms, 1ms, 50ms)
+    (approval, correction, _) = simulate(
+      only: [],
+      () => tasks.all(
+        () => answer(anne, id, "approve", 8_000).status(),
+        () => {
+          wait(delay)
+          correct_to_ann(id).status()
+        },
+        () => {
+          wait(delay)
+          tell(id, "start").status()
+        },
+      ),
+    )
+
+    now = ticket(id)
+    expect correction == 200 and now.text_at("email") == "ann@example.com"
+    expect now.text_at("status") == "quoted" and now.json_at("approved_cents") == "null"
+
+    // It's 409 if the approval was saved, and the ticket had moved before it could be shown.
+    expect approval is 200 | 404 | 409
+    expect now.int_at("approvals.size") == if approval == 404 { 0 } else { 1 }
+  })
+}
+
 // ## The server beside a plain model
 // The model is written from SPEC.md and NOTES.md, and shares no code with the server. It checks
 // what the proofs leave out: that each route asks for its own action, and what's saved and shown.
@@ -1416,22 +1605,42 @@ fn approved_twice() -> Int {
   id
 }
 
-test "an edit by hand can't readdress a ticket, or rewrite its approvals" {
+test "an edit by hand can't pass an approval to another address, or readdress a closed ticket" {
   with_server(() => {
-    (id, draft) = (approved_twice(), take_in("bo"))
-    before = ticket(id).body
+    (id, canceled) = (approved_twice(), take_in("bo"))
+    _ = tell(canceled, "cancel")
     expect by_hand(["update ticket set email = 'eve@example.com' where id = {id}"])
-      .contains("approvals_are_in_order")
-    expect by_hand(["update ticket set email = 'eve@example.com' where id = {draft}"])
-      .contains("address_is_final")
+      .contains("owners_last_approval_counts")
+    expect by_hand([
+      "update ticket set email = 'eve@example.com', status = 'quoted' where id = {id}",
+    ]).contains("owners_last_approval_counts")
+    expect by_hand(["update ticket set email = 'eve@example.com' where id = {canceled}"])
+      .contains("new_address_is_asked")
+
+    _ = correct(id, "eve@example.com")
+    expect by_hand([
+      "update ticket set status = 'approved', approved_cents = 15000 where id = {id}",
+    ]).contains("owners_last_approval_counts")
+    expect by_hand(["insert into approval values ({id}, 3, 'ann@example.com', 15000, now())"])
+      .contains("approved_by_owner")
+    expect by_hand([
+      "update ticket set email = 'ann@example.com', status = 'approved', approved_cents = 15000 where id = {id}",
+    ]).contains("new_address_is_asked")
+  })
+}
+
+test "an edit by hand can't rewrite a ticket's approvals" {
+  with_server(() => {
+    id = approved_twice()
+    before = ticket(id).body
 
     for number in [0, 4] {
       expect by_hand([
         "insert into approval values ({id}, {number}, 'ann@example.com', 15000, now())",
-      ]).contains("approvals_are_in_order")
+      ]).contains("approvals_are_numbered")
     }
 
-    expect by_hand(["delete from approval where number = 1"]).contains("approvals_are_in_order")
+    expect by_hand(["delete from approval where number = 1"]).contains("approval_is_kept")
 
     // Each of these would leave rows that agree with one another.
     expect by_hand([
@@ -1645,7 +1854,7 @@ const first_release_rows: Sql = """
 
 test "the first release's tickets meet the rules that were added since" {
   with_database(first_release, [first_release_rows], () => {
-    expect by_hand(["delete from approval where number = 1"]).contains("approvals_are_in_order")
+    expect by_hand(["delete from approval where number = 1"]).contains("approval_is_kept")
     expect tell(1, "receive-parts").int_at("estimate_cents") == 15_800
     expect tell(1, "start").text_at("status") == "in_progress"
   })
@@ -1655,6 +1864,14 @@ test "a ticket from before offers shows none, and can be given one" {
   with_database(first_release, [first_release_rows], () => {
     expect offers(ticket(1)).is_empty() and open_offers(mechanic()) == [0]
     expect offers(offer(1, [line("part", 9_000)], replaces: [7])) == ["9800"]
+  })
+}
+
+test "a ticket from before corrections can be given one" {
+  with_database(first_release, [first_release_rows], () => {
+    expect correct(1, "bo@example.com").text_at("status") == "quoted"
+    expect approved_totals(answer(confirmed("bo"), 1, "approve", 15_800))
+      == [10_000, 15_000, 15_800]
   })
 }
 
@@ -1681,17 +1898,19 @@ fn set_up_customer(name: Str) -> access_test.Customer {
   for work in ["wait-for-parts", "receive-parts", "start", "finish"] { _ = tell(id, work) }
   _ = answer(customer, quoted(name, 1_000), "decline", 1_000)
 
-  // One ticket is left paused, one quoted and one a draft.
+  // One ticket is left paused, one quoted, one a draft and one corrected.
   paused = quoted(name, 1_000)
   _ = answer(customer, paused, "approve", 1_000)
   _ = offer_part(paused, 500, replaces: [add_part(paused, 1_000).int_at("lines.1.id")])
   _ = (quoted(name, 1_000), add_part(take_in(name), 1_000))
+  _ = correct(quoted("{name}e", 1_000), "{name}@example.com")
   _ = customer.get("/tickets?after={customer.get("/tickets?limit=1").text_at("next")}")
   access_test.Customer {
     people: [customer],
     staff: [mechanic()],
     staff_only: [
       "POST /tickets",
+      "/tickets/:id/email",
       "/tickets/:id/lines/*",
       "/tickets/:id/quote",
       "/tickets/:id/start",

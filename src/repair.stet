@@ -76,6 +76,7 @@ pub type Work =
   | cancel
   | make_offer(Terms)
   | withdraw_offer(id: Int)
+  | correct_email(Text)
 
 pub type Decision = approve | decline
 
@@ -105,12 +106,15 @@ fn Repair.adds_up(self) -> Bool {
   @ticket.estimate_cents == maps.sum(@lines, line => line.quantity * line.unit_cents)
 }
 
-fn Repair.last_approved_cents(self) -> Total? { @approvals.get(@approvals.size)?.total_cents }
+// An approval by an address that has since been corrected is kept, but doesn't count.
+fn Repair.last_approved_cents(self) -> Total? {
+  last = try @approvals.get(@approvals.size)
+  if last.email == @ticket.email { last.total_cents } else { none }
+}
 
 fn Repair.has_orderly_approvals(self) -> Bool {
-  @approvals.all(
-    (number, approval) => 1 <= number <= @approvals.size and approval.email == @ticket.email
-  ) and @ticket.approved_cents == @last_approved_cents()
+  @approvals.all((number, _) => 1 <= number <= @approvals.size)
+    and @ticket.approved_cents == @last_approved_cents()
 }
 
 fn Ticket.is_within_approval(self) -> Bool {
@@ -175,7 +179,7 @@ spec fn Repair.allows(self, work: Work) -> Bool {
       and terms.replaces.all(id => @lines.get(id) is some(line) and line.kind is :labor | :part)
       and @has_room_for_all(terms)
     :withdraw_offer(id) => @offers.get(id) is some(offer) and offer.status is :open
-    :wait_for_parts | :receive_parts | :cancel => true
+    :wait_for_parts | :receive_parts | :cancel | :correct_email(_) => true
   }
 }
 
@@ -538,7 +542,16 @@ fn Repair.do_work(edit self, work: Work) {
     :cancel => @ticket.status = :canceled
     :make_offer(terms) => @make_offer(terms)
     :withdraw_offer(id) => @end_offer(id, :withdrawn)
+    :correct_email(email) => @correct_email(email)
   }
+}
+
+// Whoever approved at the old address may have been a stranger, so the new one has to be asked.
+fn Repair.correct_email(edit self, email: Str) {
+  if email == @ticket.email { return }
+  @ticket.email = email
+  @ticket.approved_cents = @last_approved_cents()
+  if @ticket.status.is_authorized { @ticket.status = :quoted }
 }
 
 fn add_line(edit lines: Map<Int, Line>, line: Line) {

@@ -106,6 +106,15 @@ test "other work doesn't put off a storage day, and a full ticket still gets it"
   expect repair.ticket.estimate_cents == 1_010 and repair.lines.size == 201
 }
 
+test "changing an address back doesn't restart the work" {
+  var repair = started_at(1_000)
+  repair.work(:correct_email("bo@example.com"))
+  expect repair.ticket.approved_cents is none
+  repair.work(:correct_email("ann@example.com"))
+  expect repair.ticket.approved_cents == 1_000
+  expect repair.work(:start) fails :wrong_status(:quoted)
+}
+
 fn terms(lines: List<Line>, replaces: [Int] = []) -> Terms {
   Terms { reason: "Worn", lines, replaces: Set.of(replaces) }
 }

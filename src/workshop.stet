@@ -14,6 +14,7 @@ import ./views { TicketView }
 
 pub fn add_routes(edit router: http.Router<Text>) {
   router.change_then("POST /tickets", take_in, show_created)
+  router.change_then("PUT /tickets/:id/email", correct_email, show)
   router.change_then("POST /tickets/:id/lines", add_line, show_created)
   router.change_then("PUT /tickets/:id/lines/:line_id", replace_line, show)
   router.change_then("DELETE /tickets/:id/lines/:line_id", remove_line, show)
@@ -49,6 +50,12 @@ fn take_in(mechanic: Mechanic, edit tx: Tx, new: NewTicket) -> Changed {
     """))
 
   Changed { note: (), reply: id }
+}
+
+data Correction is Json { email: Text }
+
+fn correct_email(mechanic: Mechanic, edit tx: Tx, id: Int, new: Correction) -> Changed {
+  changes.by_mechanic(edit tx, mechanic, id, :correct_email(address.normalize(new.email)))
 }
 
 data NewLine is Json {
