@@ -7,7 +7,7 @@ import server/db_group
 import server/http
 import ./access { Customer, Mechanic }
 import ./notices
-import ./repair { Action, Answer, Choice, Decision, OfferAnswer, Refusal, Repair, Work }
+import ./repair { Action, Answer, Choice, Decision, Mailing, OfferAnswer, Refusal, Repair, Work }
 
 fn tables(edit stored: Repair, edit group: db_group.Tables) {
   group.required_row("ticket (id)", edit stored.ticket)
@@ -82,8 +82,8 @@ fn apply(edit tx: Tx, id: Int, action: Action) {
 
   // If the change calls for mail, that's queued with it, for this ticket and its saved total.
   claim if succeeds {
-    after db_group.update<Repair, Bool> returned (true, saved) {
-      any notices.queue(_, ticket_id, total_cents) returned _ {
+    after db_group.update<Repair, Mailing> returned (mailing, saved) {
+      not mailing.of_total or any notices.queue(_, ticket_id, total_cents) returned _ {
         ticket_id == id and total_cents == saved.ticket.estimate_cents
       }
     }
@@ -95,7 +95,7 @@ fn apply(edit tx: Tx, id: Int, action: Action) {
   }
 
   now = Clock.now()
-  (should_mail, saved) = db_group.update(
+  (mailing, saved) = db_group.update(
     edit tx,
     db_group.key(["{id}"]),
     Repair {},
@@ -124,7 +124,15 @@ fn apply(edit tx: Tx, id: Int, action: Action) {
     },
   )
 
-  if should_mail { notices.queue(edit tx, id, saved.ticket.estimate_cents) }
+  if mailing.to_new_address {
+    // Mail that's still waiting would go to the new address too, which would then get it twice.
+    notices.drop_waiting(edit tx, id)
+    for offer_id, offer in saved.offers {
+      if offer.status is :open { notices.queue_offer(edit tx, id, offer_id) }
+    }
+  }
+
+  if mailing.of_total { notices.queue(edit tx, id, saved.ticket.estimate_cents) }
   if action is :work(:make_offer(_)) {
     notices.queue_offer(edit tx, id, maps.last_key(saved.offers))
   }

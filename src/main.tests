@@ -1091,6 +1091,17 @@ fn correct_to_ann(id: Int) -> Reply { correct(id, "ann@example.com") }
 
 fn listed_ids(client: TestClient) -> List<Int> { column(client.get("/tickets"), "items", "id") }
 
+fn after_mail_is_sent() -> scenarios.Checkpoint {
+  expect becomes_true(5m, () => test_db.rows("select status from st_jobs").is_empty())
+  checkpoint()
+}
+
+fn expect_only_ann_mailed(since: scenarios.Checkpoint, totals: List<Int>, offer_count: Int) {
+  _ = after_mail_is_sent()
+  expect mailed_totals(since) == totals and offer_mails(since).size == offer_count
+  expect since.outgoing_calls("MAIL").size == totals.size + offer_count
+}
+
 test "a corrected draft keeps all but its address, and its quote goes to the new one" {
   with_server(() => {
     (since, id) = (checkpoint(), take_in("anne"))
@@ -1109,7 +1120,9 @@ test "a corrected draft keeps all but its address, and its quote goes to the new
 test "a corrected quote moves from the old address to the new one" {
   with_server(() => {
     (id, ann, anne) = (quoted("anne", 8_000), confirmed("ann"), confirmed("anne"))
+    since = after_mail_is_sent()
     expect correct_to_ann(id).text_at("status") == "quoted"
+    expect_only_ann_mailed(since, totals: [8_000], offer_count: 0)
 
     expect listed_ids(ann) == [id] and listed_ids(anne).is_empty()
     expect anne.get("/tickets/{id}").status() == 404
@@ -1128,11 +1141,70 @@ test "a corrected ticket's offers are the new address's to answer" {
     (id, ann, anne) = (quoted("anne", 8_000), confirmed("ann"), confirmed("anne"))
     wheel = last_offer_id(offer_wheel(id))
     _ = withdraw(id, offer_part(id, 1_500))
+    since = after_mail_is_sent()
     expect offers(correct_to_ann(id)) == ["17000", "withdrawn"]
+    expect_only_ann_mailed(since, totals: [8_000], offer_count: 1)
+    expect offer_mails(since)[0].contains("- Wheel: 1 x 70.00")
 
     expect reject(anne, id, wheel).status() == 404
     expect accept(anne, id, wheel, 17_000).status() == 404
     expect accept(ann, id, wheel, 17_000).text_at("status") == "approved"
+  })
+}
+
+test "mail that was waiting for the relay goes once to the corrected address" {
+  with_server(() => {
+    set_peer("smtp", :down)
+    id = quoted("anne", 8_000)
+    _ = offer_wheel(id)
+    wait(5s)
+    _ = correct_to_ann(id)
+
+    set_peer("smtp", :ok)
+    expect_only_ann_mailed(checkpoint(), totals: [8_000], offer_count: 1)
+  })
+}
+
+test "mail that the wrong address bounced goes to the corrected one at once, and only once" {
+  with_server(() => {
+    set_peer("smtp", :status(550))
+    id = quoted("anne", 8_000)
+    _ = offer_wheel(id)
+    wait(5s)
+
+    set_peer("smtp", :ok)
+    since = checkpoint()
+    _ = correct_to_ann(id)
+    expect_only_ann_mailed(since, totals: [8_000], offer_count: 1)
+  })
+}
+
+test "a correction leaves another ticket's waiting mail alone" {
+  with_server(() => {
+    set_peer("smtp", :down)
+    id = quoted("ann", 8_000)
+    _ = (offer_wheel(id), offer_wheel(quoted("ann", 700)))
+    _ = correct(id, "bo@example.com")
+    set_peer("smtp", :ok)
+    since = checkpoint()
+    _ = after_mail_is_sent()
+    expect mailed_totals(since) == [700] and offer_mails(since).size == 1
+    expect since.outgoing_calls("MAIL bo@example.com").size == 2
+  })
+}
+
+test "whatever fails, a retried correction is made and mailed" {
+  set_time_limit(5m)
+  with_server(() => {
+    id = quoted("anne", 8_000)
+    _ = offer_wheel(id)
+    retrying = mechanic().with_header("idempotency-key", "typo")
+    since = after_mail_is_sent()
+    simulate(() => { _ = correct(id, "ann@example.com", retrying) })
+
+    expect correct(id, "ann@example.com", retrying).text_at("email") == "ann@example.com"
+    expect becomes_true(30m, () => has_notice(since, "80.00") and not offer_mails(since).is_empty())
+    expect since.outgoing_calls("MAIL anne@example.com").is_empty()
   })
 }
 
@@ -1193,6 +1265,7 @@ test "an approval by the old address is kept, but no work goes on until the new 
     before = add_part(id, if was == "paused" { 5_000 } else { 0 })
     expect before.text_at("status") == was
 
+    since = after_mail_is_sent()
     corrected = correct_to_ann(id)
     expect corrected.text_at("status") == status and corrected.json_at("approved_cents") == "null"
     for kept in ["lines", "estimate_cents", "approvals", "offers"] {
@@ -1201,6 +1274,9 @@ test "an approval by the old address is kept, but no work goes on until the new 
 
     for work in ["start", "finish"] { expect conflict(tell(id, work)) == "wrong_status" }
     total = before.int_at("estimate_cents")
+    expect_only_ann_mailed(since, totals: [total], offer_count: 0)
+    expect not has_notice(since, "You last approved")
+
     approved = answer(ann, id, "approve", total)
     expect approved_totals(approved) == [17_000, total]
     expect approved.json_at("approvals.0") == before.json_at("approvals.0")

@@ -28,6 +28,12 @@ pub fn queue(edit tx: Tx, ticket_id: Int, total_cents: Int) {
   Notices {}.add(edit tx, "{ticket_id}", Notice { ticket_id, total_cents })
 }
 
+// Removes a ticket's jobs from both queues. That doesn't stop a try that has begun.
+pub fn drop_waiting(edit tx: Tx, ticket_id: Int) {
+  Notices {}.remove_for(edit tx, "{ticket_id}")
+  OfferNotices {}.remove_for(edit tx, "{ticket_id}")
+}
+
 // A ticket can wait a long time for its customer, so a late mail is still of use.
 const keep_trying_for = 720h
 const options = jobs.Options { give_up: :after(keep_trying_for), max_concurrent_per_owner: 1 }

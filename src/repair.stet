@@ -214,9 +214,11 @@ spec fn Action.names_line(self, id: Int) -> Bool {
 
 // ## Changing a ticket
 
-// Returns whether the customer has to be mailed the total.
+// What a change calls for. A new address has had none of the ticket's mail, so it needs it again.
+pub data Mailing { of_total: Bool, to_new_address: Bool }
+
 // A refused action may leave the repair half changed, so the caller has to discard it.
-pub fn Repair.apply(edit self, action: Action, now: Moment) -> Bool {
+pub fn Repair.apply(edit self, action: Action, now: Moment) -> Mailing {
   spec was = old self
   spec is_done = succeeds and was.is_valid()
   spec accepted = was.terms_to_accept(action)
@@ -465,14 +467,19 @@ pub fn Repair.apply(edit self, action: Action, now: Moment) -> Bool {
   }
 
   // The customer is asked just when there's a new question: a quote, a pause, or another total.
+  // Any question is new to a new address.
   claim if succeeds {
-    result
+    result.of_total
       == (@ticket.status is :quoted | :paused
         and (@ticket.status != was.ticket.status
-          or @ticket.estimate_cents != was.ticket.estimate_cents))
+          or @ticket.estimate_cents != was.ticket.estimate_cents
+          or @ticket.email != was.ticket.email))
   }
 
+  claim if succeeds { result.to_new_address == (@ticket.email != was.ticket.email) }
+
   asked_before = @ticket.total_to_answer()
+  to_new_address = action is :work(:correct_email(email)) and email != @ticket.email
   match action {
     // This comes first, so that a stranger learns nothing from the other refusals.
     :answer_offer(answer) if answer.email != @ticket.email => fail Refusal.not_their_ticket
@@ -495,7 +502,8 @@ pub fn Repair.apply(edit self, action: Action, now: Moment) -> Bool {
   }
 
   @lapse_offers(edited_id: if action is :work(:replace_line(id, _)) { id } else { none })
-  @ticket.status.awaits_answer and @ticket.total_to_answer() != asked_before
+  is_new_question = to_new_address or @ticket.total_to_answer() != asked_before
+  Mailing { of_total: @ticket.status.awaits_answer and is_new_question, to_new_address }
 }
 
 fn Ticket.total_to_answer(self) -> Total? {
