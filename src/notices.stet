@@ -86,9 +86,9 @@ fn send(mailer: Outbox, shop_url: Str, job: jobs.Job<Notice>) {
   subject = "Please approve {money(ticket.estimate_cents)} for bike repair {ticket.id}"
   text = wording(view, shop_url)
 
-  // If this withdraws the mail, the job's next try finds that it has nothing to do.
+  // If this withdraws the mail, the job has been replaced, or its next try finds nothing to do.
   verdict = mailer.send_if(recipient(view), subject, text, job.idempotency_key, () => {
-    find_unanswered(job.value) is not none
+    find_unanswered(job.value) is some(latest) and latest.summary.value.email == ticket.email
   })
 
   retry_unless_sent(verdict, ticket.id, job.added_at)
@@ -203,7 +203,8 @@ fn send_offer(mailer: Outbox, shop_url: Str, job: jobs.Job<OfferNotice>) {
   subject = "An offer for bike repair {job.value.ticket_id}"
   text = offer_wording(view, offer, shop_url)
   verdict = mailer.send_if(recipient(view), subject, text, job.idempotency_key, () => {
-    find_open(job.value) is not none
+    find_open(job.value) is some((latest, _))
+      and latest.summary.value.email == view.summary.value.email
   })
 
   retry_unless_sent(verdict, job.value.ticket_id, job.added_at)

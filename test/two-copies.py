@@ -31,6 +31,7 @@ def make_certificate():
 
 tls = make_certificate()
 mails = []
+recipients = {}  # Each address's subjects.
 
 # The next connection waits at this barrier three times: as it opens, to be let go, and as it ends.
 holds = []
@@ -68,6 +69,7 @@ class Relay(socketserver.BaseRequestHandler):
                     content += line
                 mail = email.message_from_bytes(content, policy=email.policy.default)
                 mails.append(f"{mail['subject']}\n{mail.get_content()}")
+                recipients.setdefault(str(mail["to"]), []).append(str(mail["subject"]))
                 say(b"250 taken")
             else:
                 say(b"250-relay\r\n250 STARTTLS" if command.startswith(b"EHLO") else b"250 ok")
@@ -98,6 +100,14 @@ def mailed(pattern):
             return found
         time.sleep(0.1)
     raise AssertionError(f"nothing like {pattern} was mailed")
+
+
+def received(address, count):
+    for _ in range(600):
+        if len(subjects := recipients.get(address, [])) >= count:
+            return sorted(subjects)
+        time.sleep(0.1)
+    raise AssertionError(f"{address} only got {subjects}")
 
 
 def sign_in():
@@ -148,6 +158,28 @@ def end_an_offer_while_the_relay_is_slow(ann):
         hold.wait()
         hold.wait()
         assert not any("No bell" in mail for mail in mails), ending
+
+
+def correct_an_address_while_the_relay_is_slow():
+    bell = {"reason": "A loud bell", "lines": [{"kind": "part", "description": "Bell", "unit_cents": 500}]}
+    for action, body in [("quote", None), ("offers", bell)]:
+        wrong, right = f"wrong-{action}@example.com", f"right-{action}@example.com"
+        id = ok("POST", "/tickets", {"email": wrong, "bike": "Tourer", "problem": "Gears"})["id"]
+        subjects = [f"Please approve 0.00 for bike repair {id}"]
+        if action == "offers":
+            ok("POST", f"/tickets/{id}/quote")
+            received(wrong, 1)
+            subjects.append(f"An offer for bike repair {id}")
+
+        hold = threading.Barrier(2, timeout=60)
+        holds.append(hold)
+        ok("POST", f"/tickets/{id}/{action}", body)
+        hold.wait()
+        ok("PUT", f"/tickets/{id}/email", {"email": right}, copy=1)
+        hold.wait()
+        hold.wait()
+        assert received(right, len(subjects)) == sorted(subjects), recipients
+        assert recipients.get(wrong, []) == subjects[:-1], recipients
 
 
 def race_to_fill_the_largest_ticket(ann):
@@ -225,6 +257,7 @@ try:
     ann = sign_in()
     change_while_the_relay_is_slow(ann)
     end_an_offer_while_the_relay_is_slow(ann)
+    correct_an_address_while_the_relay_is_slow()
     race_to_fill_the_largest_ticket(ann)
     race_over_the_largest_offers(ann)
 finally:
