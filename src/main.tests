@@ -362,8 +362,8 @@ test "an approval that races a price rise and a start never lets dearer work beg
 
 // ## Mail
 
-fn notices_since(since: scenarios.Checkpoint) -> List<scenarios.OutgoingCall> {
-  since.outgoing_calls("MAIL ann@example.com")
+fn notices_since(since: scenarios.Checkpoint, name: Str = "ann") -> List<scenarios.OutgoingCall> {
+  since.outgoing_calls("MAIL {name}@example.com")
     .filter(mail => mail.header("subject").starts_with("Please approve"))
 }
 
@@ -983,8 +983,8 @@ test "if an offer is accepted just as it's withdrawn, all of one happens and non
   })
 }
 
-fn offer_mails(since: scenarios.Checkpoint) -> List<Text> {
-  since.outgoing_calls("MAIL ann@example.com")
+fn offer_mails(since: scenarios.Checkpoint, name: Str = "ann") -> List<Text> {
+  since.outgoing_calls("MAIL {name}@example.com")
     .filter(mail => mail.header("subject").starts_with("An offer"))
     .map(mail => mail.body)
 }
@@ -1373,6 +1373,8 @@ fn Which.index(self, count: Int) -> Int {
   if self is :oldest { 0 } else { count - 1 }
 }
 
+type Owner = ann | anne
+
 type OfferStep =
   | make(Part, replaces_last: Bool)
   | accept(Which)
@@ -1390,6 +1392,7 @@ type Step =
   | decline
   | pass_13_hours
   | offer(OfferStep)
+  | correct(Owner)
 
 // `serial` tells one line from another of the same price.
 data ModelLine { serial: Int, cents: Int }
@@ -1397,15 +1400,30 @@ data ModelLine { serial: Int, cents: Int }
 data ModelOffer { cents: Int, replaced: ModelLine?, status: Text = "open" }
 
 data Model {
+  owner: Owner = :ann,
   status: Text = "draft",
   storage_days: Int = 0,
   parts: List<ModelLine> = [],
   serials: Int = 0,
   offers: List<ModelOffer> = [],
-  approvals: List<Int> = [],
+  approvals: List<(Owner, Int)> = [],
   is_waiting: Bool = false,
   hours_owed: Int = 0,
-  mailed: List<Int> = [],
+  mailed: List<(Owner, Int)> = [],
+  offers_mailed: List<Owner> = [],
+}
+
+fn Model.approved(self) -> Int? {
+  (by, cents) = try @approvals.last()
+  if by == @owner { cents } else { none }
+}
+
+fn Model.has_all_mail(self, since: scenarios.Checkpoint) -> Bool {
+  Owner.all.all(owner => {
+    totals = @mailed.filter(mail => mail.0 == owner).map(mail => mail.1)
+    mailed_totals(since, owner.name) == totals
+      and offer_mails(since, owner.name).size == @offers_mailed.count(to => to == owner)
+  })
 }
 
 fn Model.total(self) -> Int { @lines().sum() }
@@ -1440,12 +1458,13 @@ fn Model.try_offer_step(edit self, step: OfferStep) -> Bool {
       if @status == "draft" or (replaces_last and @parts.is_empty()) { return false }
       replaced = if replaces_last { @parts.last() } else { none }
       @offers.push(ModelOffer { cents: part.cents, replaced })
+      @offers_mailed.push(@owner)
     }
     :accept(which) => {
       made = @end_offer(which, "accepted") else return false
       @parts.retain(part => part != made.replaced)
       @add(made.cents)
-      @approvals.push(@total())
+      @approvals.push((@owner, @total()))
       _ = @advance(["quoted", "paused"], "approved")
     }
     :accept_other_total(_) => return false
@@ -1487,19 +1506,24 @@ fn Model.try_step(edit self, step: Step) -> Bool {
     :order(:cancel) => @status = "canceled"
     :approve => {
       if not @advance(["quoted", "paused"], "approved") { return false }
-      @approvals.push(@total())
+      @approvals.push((@owner, @total()))
     }
     :approve_other_total => return false
     :decline => return @advance(["quoted", "paused"], "declined")
     :pass_13_hours => @hours_owed += 13
     :offer(on_offer) => return @try_offer_step(on_offer)
+    :correct(owner) => if owner != @owner {
+      @owner = owner
+      _ = @advance(["approved", "in_progress"], "quoted")
+      @offers_mailed.grow_by(@offers.count(made => made.status == "open"), owner)
+    }
   }
 
   true
 }
 
 fn Model.take_step(edit self, step: Step) -> Bool {
-  before = (copy @status, @total())
+  before = (copy @status, @total(), @owner)
   if not @try_step(step) { return false }
 
   if @status != "approved" or not @is_waiting { @hours_owed = 0 }
@@ -1508,12 +1532,12 @@ fn Model.take_step(edit self, step: Step) -> Bool {
     @storage_days += 1
   }
 
-  if @approvals.last() is some(approved) and 10 * @total() > 11 * approved {
+  if @approved() is some(approved) and 10 * @total() > 11 * approved {
     if @advance(["approved", "in_progress"], "paused") { @hours_owed = 0 }
   }
 
-  if @status is "quoted" | "paused" and (copy @status, @total()) != before {
-    @mailed.push(@total())
+  if @status is "quoted" | "paused" and (copy @status, @total(), @owner) != before {
+    @mailed.push((@owner, @total()))
   }
 
   for edit made in @offers {
@@ -1527,7 +1551,7 @@ fn Model.take_step(edit self, step: Step) -> Bool {
 }
 
 // Returns whether the server accepts the step.
-fn send_step(step: Step, id: Int, ann: TestClient) -> Bool {
+fn send_step(step: Step, id: Int, customer: TestClient) -> Bool {
   seen = ticket(id)
   (total, line_ids) = (seen.int_at("estimate_cents"), column(seen, "lines", "id"))
   reply = match step {
@@ -1536,14 +1560,15 @@ fn send_step(step: Step, id: Int, ann: TestClient) -> Bool {
       mechanic().put("/tickets/{id}/lines/{line_ids.last() else 999}", line("part", part.cents))
     :remove_first => mechanic().delete("/tickets/{id}/lines/{line_ids.first() else 999}")
     :order(order) => tell(id, order.path)
-    :approve => answer(ann, id, "approve", total)
-    :approve_other_total => answer(ann, id, "approve", total - 1)
-    :decline => answer(ann, id, "decline", total)
+    :approve => answer(customer, id, "approve", total)
+    :approve_other_total => answer(customer, id, "approve", total - 1)
+    :decline => answer(customer, id, "decline", total)
     :pass_13_hours => {
       pass(13h)
       return true
     }
-    :offer(on_offer) => send_offer_step(on_offer, seen, ann)
+    :offer(on_offer) => send_offer_step(on_offer, seen, customer)
+    :correct(owner) => correct(id, "{owner.name}@example.com")
   }
 
   expect reply.status() < 500
@@ -1551,17 +1576,17 @@ fn send_step(step: Step, id: Int, ann: TestClient) -> Bool {
   reply.status() < 300
 }
 
-fn send_offer_step(step: OfferStep, seen: Reply, ann: TestClient) -> Reply {
+fn send_offer_step(step: OfferStep, seen: Reply, customer: TestClient) -> Reply {
   id = seen.int_at("id")
   match step {
     :make(part, replaces_last) => {
       last_id = column(seen, "lines", "id").last() else 999
       offer(id, [line("part", part.cents)], if replaces_last { [last_id] } else { List<Int>() })
     }
-    :accept(which) => accept(ann, id, chosen_id(seen, which), chosen_total(seen, which))
+    :accept(which) => accept(customer, id, chosen_id(seen, which), chosen_total(seen, which))
     :accept_other_total(which) =>
-      accept(ann, id, chosen_id(seen, which), chosen_total(seen, which) + 1)
-    :reject(which) => reject(ann, id, chosen_id(seen, which))
+      accept(customer, id, chosen_id(seen, which), chosen_total(seen, which) + 1)
+    :reject(which) => reject(customer, id, chosen_id(seen, which))
     :withdraw(which) => withdraw(id, chosen_id(seen, which))
   }
 }
@@ -1608,33 +1633,44 @@ test "the server agrees with that model once there are offers" (begun: OpeningSi
   compare_with_model(opening[..begun] + substitutes + steps)
 }
 
+type Moves = List<(Owner, Step)> where it.size <= 4
+
+test "the server agrees with that model as an address is corrected" (
+  begun: OpeningSize,
+  moves: Moves,
+) {
+  set_time_limit(5m)
+  steps = moves.flat_map(((owner, step)) => [Step.correct(owner), step])
+  compare_with_model(opening[..begun] + [Step.offer(:make(:tire, true))] + steps)
+}
+
 fn compare_with_model(all_steps: [Step]) {
   with_server(() => {
-    (bos, id, ann) = (quoted("bo", 500), take_in("ann"), confirmed("ann"))
+    (bos, id) = (quoted("bo", 500), take_in("ann"))
+    clients = Owner.all.map(owner => confirmed(owner.name))
     (untouched, since) = (ticket(bos).body, checkpoint())
     var model = Model {}
     for step in all_steps {
-      expect send_step(step, id, ann) == model.take_step(step)
+      expect send_step(step, id, clients[Int(model.owner)]) == model.take_step(step)
 
-      seen = ann.get("/tickets/{id}")
+      expect clients[1 - Int(model.owner)].get("/tickets/{id}").status() == 404
+      seen = clients[Int(model.owner)].get("/tickets/{id}")
       expect seen.text_at("status") == model.status
       expect seen.int_at("estimate_cents") == model.total()
       expect column(seen, "lines", "total_cents") == model.lines()
-      expect column(seen, "approvals", "total_cents") == model.approvals
+      expect column(seen, "approvals", "total_cents") == model.approvals.map(given => given.1)
+      expect seen.json_at("approved_cents").to_int() == model.approved()
       expect offers(seen) == model.shown_offers()
-      expect becomes_true(20s, () => {
-        mailed_totals(since) == model.mailed and offer_mails(since).size == model.offers.size
-      })
+      expect becomes_true(20s, () => model.has_all_mail(since))
     }
 
     wait(2s)
-    expect mailed_totals(since) == model.mailed and ticket(bos).body == untouched
-    expect offer_mails(since).size == model.offers.size
+    expect model.has_all_mail(since) and ticket(bos).body == untouched
   })
 }
 
-fn mailed_totals(since: scenarios.Checkpoint) -> List<Int> {
-  notices_since(since).map(mail => {
+fn mailed_totals(since: scenarios.Checkpoint, name: Str = "ann") -> List<Int> {
+  notices_since(since, name).map(mail => {
     amount = mail.header("subject").words().list()[2]
     amount.replace(",", "").replace(".", "").to_int() else panic("the subject has an amount")
   })
