@@ -83,8 +83,10 @@ fn apply(edit tx: Tx, id: Int, action: Action) {
   // If the change calls for mail, that's queued with it, for this ticket and its saved total.
   claim if succeeds {
     after db_group.update<Repair, Mailing> returned (mailing, saved) {
-      not mailing.of_total or any notices.queue(_, ticket_id, total_cents) returned _ {
-        ticket_id == id and total_cents == saved.ticket.estimate_cents
+      not mailing.of_total or any notices.queue(_, ticket_id, total_cents, count) returned _ {
+        ticket_id == id
+          and total_cents == saved.ticket.estimate_cents
+          and count == saved.ticket.corrections
       }
     }
   }
@@ -124,17 +126,19 @@ fn apply(edit tx: Tx, id: Int, action: Action) {
     },
   )
 
+  corrections = saved.ticket.corrections
   if mailing.to_new_address {
-    // Mail that's still waiting would go to the new address too, which would then get it twice.
-    notices.drop_waiting(edit tx, id)
     for offer_id, offer in saved.offers {
-      if offer.status is :open { notices.queue_offer(edit tx, id, offer_id) }
+      if offer.status is :open { notices.queue_offer(edit tx, id, offer_id, corrections) }
     }
   }
 
-  if mailing.of_total { notices.queue(edit tx, id, saved.ticket.estimate_cents) }
+  if mailing.of_total {
+    notices.queue(edit tx, id, saved.ticket.estimate_cents, corrections)
+  }
+
   if action is :work(:make_offer(_)) {
-    notices.queue_offer(edit tx, id, maps.last_key(saved.offers))
+    notices.queue_offer(edit tx, id, maps.last_key(saved.offers), corrections)
   }
 }
 

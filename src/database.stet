@@ -280,5 +280,6 @@ pub Migrations is db.Schema {
     // An older build couldn't change a ticket that an earlier address had approved, and could
     // finish sending a mail to that address, so it mustn't start.
     db_rules.drop("address_is_final").block_rollback(),
+    db.step("count_corrections", "alter table ticket add corrections bigint not null default 0"),
   ]
 }

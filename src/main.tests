@@ -1175,7 +1175,20 @@ test "mail that the wrong address bounced goes to the corrected one at once, and
     set_peer("smtp", :ok)
     since = checkpoint()
     _ = correct_to_ann(id)
+    expect becomes_true(20s, () => since.outgoing_calls("MAIL ann@example.com").size == 2)
+    pass(6h)
     expect_only_ann_mailed(since, totals: [8_000], offer_count: 1)
+  })
+}
+
+test "waiting mail goes once to an address that's changed and changed back" {
+  with_server(() => {
+    set_peer("smtp", :down)
+    id = quoted("ann", 8_000)
+    _ = (offer_wheel(id), correct(id, "anne@example.com"), correct_to_ann(id))
+
+    set_peer("smtp", :ok)
+    expect_only_ann_mailed(checkpoint(), totals: [8_000], offer_count: 1)
   })
 }
 

@@ -10,8 +10,15 @@ import ./access
 import ./outbox { Outbox }
 import ./views { LineView, OfferView, TicketView }
 
-data Notice { ticket_id: Int, total_cents: Int }
+// `corrections` is the ticket's count when the job was queued. A correction queues all of the mail
+// afresh, so an earlier job has nothing to do. It doesn't remove those, since that would conflict
+// with each try.
+data Notice { ticket_id: Int, total_cents: Int, corrections: Int = 0 }
 Notice is Json { is_saved = true }
+
+// A job that an older build queued is for a ticket that was never corrected.
+expect json.decode<Notice>(`{"ticket_id":1,"total_cents":5}`).corrections == 0
+expect json.decode<OfferNotice>(`{"ticket_id":1,"offer_id":5}`).corrections == 0
 
 // Each job's owner is its ticket's id.
 data Notices {}
@@ -22,16 +29,10 @@ Notices is jobs_sql.Queue<Text> {
 }
 
 // The job is saved with the change that calls for it, so neither is kept without the other.
-pub fn queue(edit tx: Tx, ticket_id: Int, total_cents: Int) {
+pub fn queue(edit tx: Tx, ticket_id: Int, total_cents: Int, corrections: Int) {
   claim if succeeds { jobs_sql.Queue.add returned _ }
 
-  Notices {}.add(edit tx, "{ticket_id}", Notice { ticket_id, total_cents })
-}
-
-// Removes a ticket's jobs from both queues. That doesn't stop a try that has begun.
-pub fn drop_waiting(edit tx: Tx, ticket_id: Int) {
-  Notices {}.remove_for(edit tx, "{ticket_id}")
-  OfferNotices {}.remove_for(edit tx, "{ticket_id}")
+  Notices {}.add(edit tx, "{ticket_id}", Notice { ticket_id, total_cents, corrections })
 }
 
 // A ticket can wait a long time for its customer, so a late mail is still of use.
@@ -86,7 +87,7 @@ fn send(mailer: Outbox, shop_url: Str, job: jobs.Job<Notice>) {
   subject = "Please approve {money(ticket.estimate_cents)} for bike repair {ticket.id}"
   text = wording(view, shop_url)
 
-  // If this withdraws the mail, the job has been replaced, or its next try finds nothing to do.
+  // If this withdraws the mail, the job's next try looks at the ticket afresh.
   verdict = mailer.send_if(recipient(view), subject, text, job.idempotency_key, () => {
     find_unanswered(job.value) is some(latest) and latest.summary.value.email == ticket.email
   })
@@ -109,11 +110,12 @@ fn retry_unless_sent(verdict: error.Verdict<Text>, ticket_id: Int, queued_at: Mo
   jobs.require_sent(verdict)
 }
 
-// It's none if the ticket has been settled or erased, or if a later job has a new total.
+// It's none if the ticket has been settled or erased, or if a later job has a new total or address.
 fn find_unanswered(notice: Notice) -> TicketView? {
   view = try db.snapshot(tx => views.find(edit tx, access.visible_to_notices(), notice.ticket_id))
   ticket = view.summary.value
   if not ticket.status.awaits_answer or ticket.estimate_cents != notice.total_cents { return none }
+  if view.corrections != notice.corrections { return none }
   view
 }
 
@@ -145,7 +147,7 @@ fn wording(view: TicketView, shop_url: Str) -> Text {
 
 // ## Offers
 
-data OfferNotice { ticket_id: Int, offer_id: Int }
+data OfferNotice { ticket_id: Int, offer_id: Int, corrections: Int = 0 }
 OfferNotice is Json { is_saved = true }
 
 // These have a queue of their own, so that a ticket's offers never hold up the mail for its pause.
@@ -156,10 +158,10 @@ OfferNotices is jobs_sql.Queue<Text> {
   Value = OfferNotice
 }
 
-pub fn queue_offer(edit tx: Tx, ticket_id: Int, offer_id: Int) {
+pub fn queue_offer(edit tx: Tx, ticket_id: Int, offer_id: Int, corrections: Int) {
   claim if succeeds { jobs_sql.Queue.add returned _ }
 
-  OfferNotices {}.add(edit tx, "{ticket_id}", OfferNotice { ticket_id, offer_id })
+  OfferNotices {}.add(edit tx, "{ticket_id}", OfferNotice { ticket_id, offer_id, corrections })
 }
 
 pub fn deliver_offers(mailer: Outbox, shop_url: Str) {
@@ -210,9 +212,10 @@ fn send_offer(mailer: Outbox, shop_url: Str, job: jobs.Job<OfferNotice>) {
   retry_unless_sent(verdict, job.value.ticket_id, job.added_at)
 }
 
-// It's none if the offer has ended, or its ticket has been erased.
+// It's none if the offer has ended, its ticket has been erased, or a later job has a new address.
 fn find_open(notice: OfferNotice) -> (TicketView, OfferView)? {
   view = try db.snapshot(tx => views.find(edit tx, access.visible_to_notices(), notice.ticket_id))
+  if view.corrections != notice.corrections { return none }
   offer = try view.offers.first_where(made => made.id == notice.offer_id and made.status is :open)
   (view, offer)
 }

@@ -47,6 +47,7 @@ pub data Ticket {
   is_waiting_for_parts: Bool = false,
   storage_cents_per_day: Price = 0,
   next_storage_at: Moment? = none,
+  corrections: Int = 0,  // how many times its address has changed
 }
 
 pub Ticket is Row
@@ -558,6 +559,7 @@ fn Repair.do_work(edit self, work: Work) {
 fn Repair.correct_email(edit self, email: Str) {
   if email == @ticket.email { return }
   @ticket.email = email
+  @ticket.corrections += 1
   @ticket.approved_cents = @last_approved_cents()
   if @ticket.status.is_authorized { @ticket.status = :quoted }
 }

@@ -67,11 +67,18 @@ pub data TicketView {
   lines: List<LineView>,
   approvals: List<Approval>,
   offers: List<OfferView>,
+  corrections: Int = 0,  // for the mail jobs
 }
 
-pub TicketView is Json
+pub TicketView is Json { skip corrections }
 
-data TicketRow is Row { summary: Summary, problem: Text, storage_cents_per_day: Int }
+data TicketRow is Row {
+  summary: Summary,
+  problem: Text,
+  storage_cents_per_day: Int,
+  corrections: Int,
+}
+
 data LineRow is Row { id: Int, line: Line }
 data OfferRow is Row { id: Int, offer: Offer }
 
@@ -89,5 +96,6 @@ pub fn find(edit tx: Tx, visible: Visible, id: Int) -> TicketView? {
     lines: line_rows.map(row => line_view(row.id, row.line)),
     approvals,
     offers: offers.map(row => offer_view(row.id, row.offer, lines)),
+    corrections: ticket.corrections,
   }
 }

@@ -1,6 +1,6 @@
 #!/usr/bin/env python3
 """Runs two copies of the built server on one database, with a mail relay that speaks real TLS."""
-import email.policy, json, os, re, socketserver, ssl, subprocess, threading, time, urllib.error, urllib.request
+import contextlib, email.policy, json, os, re, socketserver, ssl, subprocess, threading, time, urllib.error, urllib.request
 from concurrent.futures import ThreadPoolExecutor
 
 MECHANIC = "a-mechanics-token-for-this-script"
@@ -213,7 +213,18 @@ def race_to_fill_the_largest_ticket(ann):
     assert [approval["total_cents"] for approval in ticket["approvals"]] == [10_000, total]
 
 
-def race_over_the_largest_offers(ann):
+def race_to_correct(path):
+    """Each correction replaces 51 mails while they're being sent. The ticket ends up Ann's again."""
+    before = ok("GET", path)
+    with ThreadPoolExecutor(4) as pool:
+        list(pool.map(lambda i: ok("PUT", f"{path}/email", {"email": f"typo{i}@example.com"}, copy=i % 2), range(12)))
+
+    ok("PUT", f"{path}/email", {"email": "last@example.com"})
+    received("last@example.com", 51)
+    assert ok("PUT", f"{path}/email", {"email": "ann@example.com"}) == before
+
+
+def race_to_make_the_largest_offers():
     new = {"email": "ann@example.com", "bike": "🚲" * 200, "problem": "🔧" * 4000}
     id = ok("POST", "/tickets", new)["id"]
     path = f"/tickets/{id}"
@@ -227,8 +238,15 @@ def race_over_the_largest_offers(ann):
     with ThreadPoolExecutor(4) as pool:
         replies = list(pool.map(lambda i: call("POST", f"{path}/offers", offer, copy=i % 2), range(53)))
     assert sorted((status, reply.get("code")) for status, reply in replies) == [(201, None)] * 50 + [(409, "too_many_offers")] * 3
+    return path
+
+
+def race_over_the_largest_offers(ann):
+    path = race_to_make_the_largest_offers()
     assert ok("GET", "/tickets", token=ann)["items"][0]["open_offers"] == 50
     mailed(r"It costs 9,000,000,000\.00 less")
+
+    race_to_correct(path)
 
     total = 20 * 5_000_000_000
     offers = ok("GET", path, token=ann)["offers"]
@@ -242,25 +260,41 @@ def race_over_the_largest_offers(ann):
     assert len(ticket["lines"]) == 20 and [approval["total_cents"] for approval in ticket["approvals"]] == [total]
 
 
+def correct_while_mail_pours_out():
+    path = race_to_make_the_largest_offers()
+    for i in range(30):
+        ok("PUT", f"{path}/email", {"email": f"typo{i}@example.com"}, copy=i % 2)
+
+
+@contextlib.contextmanager
+def two_copies(**changed):
+    servers = []
+    try:
+        for port in PORTS:
+            settings = {**os.environ, **SETTINGS, **changed, "PORT": str(port)}
+            server = subprocess.Popen([os.environ["PROGRAM"]], env=settings, stdout=subprocess.PIPE, stderr=open("log", "a"))
+            servers.append(server)
+            assert server.stdout.readline().startswith(b"ready"), open("log").read()
+        yield
+    finally:
+        for server in servers:
+            server.terminate()
+            server.wait()
+
+
 socketserver.ThreadingTCPServer.allow_reuse_address = True
 relay = socketserver.ThreadingTCPServer(("127.0.0.1", RELAY_PORT), Relay)
 relay.daemon_threads = True
 threading.Thread(target=relay.serve_forever, daemon=True).start()
 
-servers = []
-try:
-    for port in PORTS:
-        settings = {**os.environ, **SETTINGS, "PORT": str(port)}
-        server = subprocess.Popen([os.environ["PROGRAM"]], env=settings, stdout=subprocess.PIPE, stderr=open("log", "a"))
-        servers.append(server)
-        assert server.stdout.readline().startswith(b"ready"), open("log").read()
+with two_copies():
     ann = sign_in()
     change_while_the_relay_is_slow(ann)
     end_an_offer_while_the_relay_is_slow(ann)
     correct_an_address_while_the_relay_is_slow()
     race_to_fill_the_largest_ticket(ann)
     race_over_the_largest_offers(ann)
-finally:
-    for server in servers:
-        server.terminate()
-        server.wait()
+
+# No relay is as fast as the log, so this keeps the jobs at their busiest.
+with two_copies(SMTP="log"):
+    correct_while_mail_pours_out()
