@@ -71,6 +71,12 @@ fn apply_after_storage(edit tx: Tx, id: Int, action: Action) {
   }
 }
 
+spec fn has_queued_offer(id: Int, offer_id: Int, corrections: Int) -> Bool {
+  any notices.queue_offer(_, ticket_id, queued_id, count) returned _ {
+    ticket_id == id and queued_id == offer_id and count == corrections
+  }
+}
+
 // Locks the ticket, and saves all that the action changes, or nothing if it's refused.
 fn apply(edit tx: Tx, id: Int, action: Action) {
   // It's this ticket that's loaded, and a success means that the change was made.
@@ -93,7 +99,21 @@ fn apply(edit tx: Tx, id: Int, action: Action) {
 
   // So is the mail for a new offer.
   claim if succeeds and action is :work(:make_offer(_)) {
-    notices.queue_offer(ticket_id: id) returned _
+    after db_group.update<Repair, Mailing> returned (_, saved) {
+      any notices.queue_offer(_, ticket_id, _, count) returned _ {
+        ticket_id == id and count == saved.ticket.corrections
+      }
+    }
+  }
+
+  // A new address is also sent each offer that's open.
+  claim if succeeds {
+    after db_group.update<Repair, Mailing> returned (mailing, saved) {
+      every open_id, offer in saved.offers {
+        not (mailing.to_new_address and offer.status is :open)
+          or has_queued_offer(id, open_id, saved.ticket.corrections)
+      }
+    }
   }
 
   now = Clock.now()
@@ -129,6 +149,10 @@ fn apply(edit tx: Tx, id: Int, action: Action) {
   corrections = saved.ticket.corrections
   if mailing.to_new_address {
     for offer_id, offer in saved.offers {
+      invariant every done_id, done in saved.offers {
+        _rest.has(done_id) or done.status is not :open or has_queued_offer(id, done_id, corrections)
+      }
+
       if offer.status is :open { notices.queue_offer(edit tx, id, offer_id, corrections) }
     }
   }

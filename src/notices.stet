@@ -64,11 +64,13 @@ fn send(mailer: Outbox, shop_url: Str, job: jobs.Job<Notice>) {
     }
   }
 
-  // The job only succeeds if the relay has taken the mail, or the ticket has moved on or is gone.
+  // The job only succeeds if the relay has taken the mail, or the ticket has moved on, been
+  // corrected or gone.
   claim if succeeds {
     mail.try_send_smtp_if returned :done(_) or any views.find(_, _, id) returned found {
       id == job.value.ticket_id
         and not (found is some(view)
+          and view.corrections == job.value.corrections
           and view.summary.value.status is :quoted | :paused
           and view.summary.value.estimate_cents == job.value.total_cents)
     }
@@ -89,6 +91,13 @@ fn send(mailer: Outbox, shop_url: Str, job: jobs.Job<Notice>) {
 
   // If this withdraws the mail, the job's next try looks at the ticket afresh.
   verdict = mailer.send_if(recipient(view), subject, text, job.idempotency_key, () => {
+    // At the last moment, the ticket still has the address that this mail is going to.
+    claim if succeeds and result {
+      any views.find(_, _, id) returned some(found) {
+        id == job.value.ticket_id and found.summary.value.email == ticket.email
+      }
+    }
+
     find_unanswered(job.value) is some(latest) and latest.summary.value.email == ticket.email
   })
 
@@ -190,11 +199,13 @@ fn send_offer(mailer: Outbox, shop_url: Str, job: jobs.Job<OfferNotice>) {
     }
   }
 
-  // The job only succeeds if the relay has taken the mail, or the offer has ended or is gone.
+  // The job only succeeds if the relay has taken the mail, the offer has ended or is gone, or its
+  // ticket has been corrected.
   claim if succeeds {
     mail.try_send_smtp_if returned :done(_) or any views.find(_, _, id) returned found {
       id == job.value.ticket_id
         and not (found is some(view)
+          and view.corrections == job.value.corrections
           and view.offers.any(made => made.id == job.value.offer_id and made.status is :open))
     }
   }
@@ -205,6 +216,12 @@ fn send_offer(mailer: Outbox, shop_url: Str, job: jobs.Job<OfferNotice>) {
   subject = "An offer for bike repair {job.value.ticket_id}"
   text = offer_wording(view, offer, shop_url)
   verdict = mailer.send_if(recipient(view), subject, text, job.idempotency_key, () => {
+    claim if succeeds and result {
+      any views.find(_, _, id) returned some(found) {
+        id == job.value.ticket_id and found.summary.value.email == view.summary.value.email
+      }
+    }
+
     find_open(job.value) is some((latest, _))
       and latest.summary.value.email == view.summary.value.email
   })

@@ -191,7 +191,8 @@ spec fn Repair.owes_storage(self, now: Moment) -> Bool {
     and @has_room_for(@ticket.storage_cents_per_day)
 }
 
-spec fn Action.status_after(self, status: Status) -> Status {
+spec fn Action.status_after(self, ticket: Ticket) -> Status {
+  status = ticket.status
   match self {
     :answer(answer) => if answer.decision is :approve { :approved } else { :declined }
     :answer_offer(answer) if answer.choice is :accept(_) and status is :quoted | :paused =>
@@ -201,6 +202,8 @@ spec fn Action.status_after(self, status: Status) -> Status {
     :work(:wait_for_parts) if status is :in_progress => :approved
     :work(:finish) => :finished
     :work(:cancel) => :canceled
+    :work(:correct_email(email)) if email != ticket.email and status is :approved | :in_progress =>
+      :quoted
     else => status
   }
 }
@@ -225,10 +228,7 @@ pub fn Repair.apply(edit self, action: Action, now: Moment) -> Mailing {
   spec accepted = was.terms_to_accept(action)
 
   claim if is_done { @adds_up() }
-  claim if is_done {
-    @has_orderly_approvals() and @ticket.email == was.ticket.email
-  }
-
+  claim if is_done { @has_orderly_approvals() }
   claim if is_done { @has_orderly_storage() }
   claim if is_done { @has_orderly_offers() }
   claim if is_done { @is_valid() }
@@ -331,7 +331,7 @@ pub fn Repair.apply(edit self, action: Action, now: Moment) -> Mailing {
 
   // Apart from a pause, the status is the one that was asked for.
   claim if is_done {
-    @ticket.status == action.status_after(was.ticket.status)
+    @ticket.status == action.status_after(was.ticket)
       or (@ticket.status is :paused and was.ticket.status is :approved | :in_progress)
   }
 
@@ -465,6 +465,30 @@ pub fn Repair.apply(edit self, action: Action, now: Moment) -> Mailing {
         and identical(made.terms.value, terms)
         and made.status is :open
     }
+  }
+
+  // Only a correction changes the address, and each change is counted.
+  claim if succeeds {
+    @ticket.email == if action is :work(:correct_email(email)) { email } else { was.ticket.email }
+  }
+
+  claim if succeeds {
+    @ticket.corrections
+      == was.ticket.corrections + if @ticket.email != was.ticket.email { 1 } else { 0 }
+  }
+
+  // A correction leaves the lines, the estimate, the approvals and the offers as they were.
+  claim if is_done and action is :work(:correct_email(_)) {
+    identical(self, Repair { ..was, ticket: @ticket })
+      and @ticket.estimate_cents == was.ticket.estimate_cents
+  }
+
+  // Giving the address that it has changes nothing at all.
+  claim if is_done and action == :work(:correct_email(was.ticket.email)) { identical(self, was) }
+
+  // Nobody inherits another address's go-ahead.
+  claim if is_done and @ticket.email != was.ticket.email {
+    @ticket.status is :draft | :quoted | :paused
   }
 
   // The customer is asked just when there's a new question: a quote, a pause, or another total.
