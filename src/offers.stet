@@ -198,6 +198,22 @@ fn Repair.end_offer(edit self, id: Int, status: OfferStatus) {
 // Ends each open offer whose ticket has closed, or that replaces a line which was edited or is
 // gone. An edit has to be named, since it counts even if it left the line as it was.
 fn Repair.lapse_offers(edit self, edited_id: Int?) {
+  spec was = old self
+
+  claim identical(self, Repair { ..was, offers: @offers })
+  claim @offers.size == was.offers.size
+  claim every id: Int { @offers.has(id) == was.offers.has(id) }
+  claim every id: Int {
+    if was.offers.get(id) is some(before) {
+      spec is_stale =
+        before.terms.value.replaces.any(named => named == edited_id or not was.lines.has(named))
+      spec lapses = before.status is :open and (was.ticket.status.is_closed or is_stale)
+      @offers.get(id) is some(after)
+        and identical(after.terms, before.terms)
+        and after.status == if lapses { :lapsed } else { before.status }
+    }
+  }
+
   for _, edit offer in @offers {
     is_stale = offer.terms.value.replaces.any(id => id == edited_id or not @lines.has(id))
     if offer.status is :open and (@ticket.status.is_closed or is_stale) { offer.status = :lapsed }
