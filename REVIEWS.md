@@ -24,3 +24,32 @@ Each of these was seen. README.md or NOTES.md allows it, but it could hurt someo
 8. **The old address can still get a mail just after a correction,** if the relay already had its last line and was slow to confirm it.
 9. **An address that's corrected by hand in Postgres isn't checked.** With a capital letter in it, the customer is mailed but gets 404 for the ticket. If it isn't an address at all, the ticket's mail job panics at each try. Correcting it through the API mends both.
 10. **A saved change can get a 500,** if the database's connection is cut before the reply is read. A client that retries without an `Idempotency-Key` would add the line twice.
+
+## 2027-01-07, a second review, at 7aa898a
+
+No bug was found in the server. README.md says a little too much about edits by hand (item 16).
+
+### What was tried
+This looked where the review above didn't, with the built server, Postgres 15 and a TLS relay.
+- **Upgrades:** from the builds at 5bb0c29, ff00767 and ceed70b, each with a ticket in every status. Tickets, sessions, unused codes, retry keys and waiting mail all carried over, and no old build would start again. A dump and a restore kept the tickets, the waiting mail and the rule on the estimate.
+- **Setting it up:** README.md's walk-through, about 20 odd settings, a relay that takes a login, and a proxy with forged client addresses and origins.
+- **Signing in:** 24 odd addresses, of which each that was taken in could also get a code and approve. Also the limits of five codes and 20 sessions, and signing out on one copy and calling another.
+- **Failures:** Postgres restarted, and silent for over 25 s, during writes. Each retried write counted once, and the last total was mailed. A copy that was frozen in the middle of a mail, and woken after a correction, sent nothing to the old address. A SIGTERM with mail going out lost and repeated none.
+- **Mail:** control characters and SMTP commands in descriptions, a relay without 8-bit text, and a lost final reply. Up to 60 addresses that the relay refused, deferred or hung up on didn't delay a good one. Ten that it stalled on cost a good one 6 s.
+- **Load:** 32 callers on separate tickets in small tables got no 5xx. When 498 tickets owed storage at once, each was paused at the right total and mailed once, within 8 s. Paging missed and repeated nothing while tickets changed.
+
+Clocks that differ between the server and Postgres weren't tried.
+
+### For the owner to decide
+Each of these was seen. The numbers go on from the list above.
+
+11. **Correcting the wrong ticket loses its customer's address.** A mechanic mistypes the id, and gives Bo's quoted ticket Ann's address. Ann is mailed Bo's quote, and Bo isn't told. Unless Bo has signed in or has another ticket, his address is then nowhere in the reply, the database or the log, so the shop can't look it up to put it back. The log's line names the mechanic, but not the ticket.
+12. **A mechanic can approve in the customer's place, by way of a correction.** Ann approves 80.00. Max corrects the ticket to his own address, raises it to 380.00, approves that, and finishes it. Ann is mailed nothing, and gets 404 for her ticket. The approval does show Max's address.
+13. **What was agreed can be swapped without a word, if the total holds.** Ann accepts a wheel at 90.00. A mechanic edits that line to a used wheel at 90.00, and finishes the ticket. She isn't mailed. Likewise a quote's lines can change after its mail has gone, and her approval of the same total still counts.
+14. **`STORAGE_CENTS_PER_DAY=2.00` is taken as 2 cents,** though `2.50` is refused. Someone who meant 2.00 a day gets no warning, and the tickets that are taken in meanwhile keep that price for good.
+15. **One stranger can make the shop mail 600 addresses an hour.** After 599 requests for codes, with a relay that takes a second for each mail, a customer's code took 19 s. Quotes weren't delayed, but they go through the same relay, so they'd share any sending limit that it has.
+16. **Two edits by hand get past rules that README.md says Postgres keeps for "any commit".** Both take deliberate steps, and the API can do neither.
+    - One transaction sets a canceled ticket to `quoted`, changes its address, and cancels it again. It commits, though changing the address alone is refused.
+    - One transaction deletes a line that an open offer replaces, and inserts a different line with the same id. The offer stays open, and accepting it removes a line that its mail never showed.
+17. **A slow relay can hold up the corrected address's mail.** While the relay took 100 s to confirm the old address's quote, the new address's quote waited just as long.
+18. **`/healthz` answers 200 while Postgres is down,** and requests for tickets get 503. A monitor that only watches it would miss the outage.
