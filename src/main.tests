@@ -20,6 +20,7 @@ with scenarios
 with Keys, KeyChecks = FakeKeys.with_keys([("DATABASE_URL", "".bytes)])
 
 const mechanic_token: Str = "the-mechanics-token-for-tests"
+const mias_token: Str = "another-mechanics-token-for-tests"
 
 fn with_server(scene: fn()) { with_database(database.Migrations.steps, [], scene) }
 
@@ -30,7 +31,7 @@ fn with_database(migrated: [db.Step], inserts: [Sql], autostart: Bool = true, sc
     migrated,
     autostart,
     settings: [
-      "MECHANIC_TOKENS=max:{mechanic_token}",
+      "MECHANIC_TOKENS=max:{mechanic_token},mia:{mias_token}",
       "SMTP={mail_relay_address("smtp")}",
       "SHOP_URL=https://shop.example.com/repairs",
       "STORAGE_CENTS_PER_DAY=400",
@@ -46,6 +47,8 @@ fn with_token(name: Str, token: Str) -> TestClient {
 }
 
 fn mechanic() -> TestClient { with_token("max", mechanic_token) }
+
+fn mia() -> TestClient { with_token("mia", mias_token) }
 
 fn new_ticket(email: Str, bike: Str = "Red tourer") -> Text {
   json.object().put("email", email).put("bike", bike).put("problem", "It skips gears.").finish()
@@ -1356,6 +1359,58 @@ test "an approval that races a correction and a start never leaves the work goin
     // It's 409 if the approval was saved, and the ticket had moved before it could be shown.
     expect approval is 200 | 404 | 409
     expect now.int_at("approvals.size") == if approval == 404 { 0 } else { 1 }
+  })
+}
+
+// ## The record of a ticket's addresses
+
+fn address_changes(shown: Reply) -> List<Text> {
+  List.filled_by(shown.int_at("address_changes.size"), i => {
+    at = "address_changes.{i}"
+    (from, to) = (shown.text_at("{at}.from_email"), shown.text_at("{at}.to_email"))
+    "{from} to {to} by {shown.text_at("{at}.mechanic")}"
+  })
+}
+
+const bo_to_ann: Text = "bo@example.com to ann@example.com by max"
+
+test "correcting the wrong ticket leaves a record of its address, so it can be put back" {
+  with_server(() => {
+    id = quoted("bo", 8_000)
+    expect ticket(id).json_at("address_changes") == "[]"
+    move_clock(1h)
+    (earliest, corrected, latest) = (Clock.now(), correct(id, "Ann@Example.com"), Clock.now())
+    expect address_changes(corrected) == [bo_to_ann]
+    changed_at = json.decode<Moment>(corrected.json_at("address_changes.0.changed_at"))
+    expect earliest <= changed_at <= latest
+
+    kill()
+    start([])
+    expect mia().get("/tickets/{id}").body == corrected.body
+    restored = correct(id, "bo@example.com", mia())
+    expect address_changes(restored) == [bo_to_ann, "ann@example.com to bo@example.com by mia"]
+    expect restored.json_at("address_changes.0") == corrected.json_at("address_changes.0")
+    expect tell(id, "cancel").json_at("address_changes") == restored.json_at("address_changes")
+    expect not mechanic().get("/tickets").contains("address_changes")
+  })
+}
+
+test "a correction that's refused, repeated or changes nothing adds nothing to the record" {
+  with_server(() => {
+    id = take_in("bo")
+    expect correct(id, "BO@example.com").status() == 200
+      and correct(id, "ann@gmail").status() == 400
+    expect correct(id, "ann@example.com", confirmed("bo")).status() == 403
+    expect address_changes(ticket(id)).is_empty()
+
+    retrying = mechanic().with_header("idempotency-key", "typo")
+    for _ in 0..2 {
+      expect address_changes(correct(id, "ann@example.com", retrying)) == [bo_to_ann]
+    }
+
+    _ = tell(id, "cancel")
+    expect conflict(correct(id, "bo@example.com")) == "wrong_status"
+    expect address_changes(ticket(id)) == [bo_to_ann]
   })
 }
 
