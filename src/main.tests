@@ -1442,6 +1442,7 @@ fn Which.index(self, count: Int) -> Int {
 }
 
 type Owner = ann | anne
+type Mechanic = max | mia
 
 type OfferStep =
   | make(Part, replaces_last: Bool)
@@ -1460,7 +1461,7 @@ type Step =
   | decline
   | pass_13_hours
   | offer(OfferStep)
-  | correct(Owner)
+  | correct(Owner, by: Mechanic)
 
 // `serial` tells one line from another of the same price.
 data ModelLine { serial: Int, cents: Int }
@@ -1475,6 +1476,7 @@ data Model {
   serials: Int = 0,
   offers: List<ModelOffer> = [],
   approvals: List<(Owner, Int)> = [],
+  address_changes: List<Text> = [],
   is_waiting: Bool = false,
   hours_owed: Int = 0,
   mailed: List<(Owner, Int)> = [],
@@ -1580,7 +1582,8 @@ fn Model.try_step(edit self, step: Step) -> Bool {
     :decline => return @advance(["quoted", "paused"], "declined")
     :pass_13_hours => @hours_owed += 13
     :offer(on_offer) => return @try_offer_step(on_offer)
-    :correct(owner) => if owner != @owner {
+    :correct(owner, by) => if owner != @owner {
+      @address_changes.push("{@owner}@example.com to {owner}@example.com by {by}")
       @owner = owner
       _ = @advance(["approved", "in_progress"], "quoted")
       @offers_mailed.grow_by(@offers.count(made => made.status == "open"), owner)
@@ -1636,7 +1639,8 @@ fn send_step(step: Step, id: Int, customer: TestClient) -> Bool {
       return true
     }
     :offer(on_offer) => send_offer_step(on_offer, seen, customer)
-    :correct(owner) => correct(id, "{owner.name}@example.com")
+    :correct(owner, by) =>
+      correct(id, "{owner.name}@example.com", if by is :mia { mia() } else { mechanic() })
   }
 
   expect reply.status() < 500
@@ -1701,14 +1705,14 @@ test "the server agrees with that model once there are offers" (begun: OpeningSi
   compare_with_model(opening[..begun] + substitutes + steps)
 }
 
-type Moves = List<(Owner, Step)> where it.size <= 4
+type Moves = List<(Owner, Mechanic, Step)> where it.size <= 4
 
 test "the server agrees with that model as an address is corrected" (
   begun: OpeningSize,
   moves: Moves,
 ) {
   set_time_limit(5m)
-  steps = moves.flat_map(((owner, step)) => [Step.correct(owner), step])
+  steps = moves.flat_map(((owner, by, step)) => [Step.correct(owner, by), step])
   compare_with_model(opening[..begun] + [Step.offer(:make(:tire, true))] + steps)
 }
 
@@ -1729,6 +1733,7 @@ fn compare_with_model(all_steps: [Step]) {
       expect column(seen, "approvals", "total_cents") == model.approvals.map(given => given.1)
       expect seen.json_at("approved_cents").to_int() == model.approved()
       expect offers(seen) == model.shown_offers()
+      expect address_changes(ticket(id)) == model.address_changes
       expect becomes_true(20s, () => model.has_all_mail(since))
     }
 
