@@ -10,12 +10,13 @@
 3. Only I, at the ticket's confirmed address, can approve or decline it, and no other customer can see it.
 4. An approval is for exactly the total that I was shown, and is never changed afterward.
 5. If a price rise pauses my ticket, I'm mailed the new total, and it stays paused until I approve it, decline it or accept an offer, or the shop cancels it.
-6. A ticket, its lines, its approvals and its offers change together or not at all.
+6. A ticket, its lines, its approvals, its offers and its record of addresses change together or not at all.
 7. An offer that I haven't accepted costs me nothing: it never changes my lines, estimate or approvals, and never stops or starts the work.
 8. Only I can accept or reject an offer, and no other customer can see it. Accepting changes just the lines that it showed, once, and approves exactly the total that I was shown.
 9. An offer is never edited. One that has ended never opens again, or ends in another way.
 10. Only a mechanic can correct a ticket's address, and the correction itself never changes the lines or the estimate.
 11. Once a ticket has been corrected, its mail goes to the new address, including mail that was still waiting to be sent.
+12. Each change that a mechanic makes to a ticket's address is on record, once, with the address before it and who made it.
 
 ## Other rules that a user would notice
 - The first quote is approved online, like any other total. Nobody can approve at the counter.
@@ -35,7 +36,7 @@
 - A ticket has up to 200 labor and parts lines, each of 1 to 100,000 units at 0 to 100,000,000 cents, and its estimate is at most 1,000,000,000,000 cents. There are no discounts. A bike or a line is described in up to 200 characters, and a problem in up to 4,000.
 - Tickets, lines and offers are numbered across the whole shop, so a customer can tell how many others there have been, but nothing about them.
 - A browser can only call this API from the same origin, as through one proxy.
-- No route deletes a ticket. To erase one by hand, delete its approvals, its lines and the ticket in one transaction. Its offers go with it.
+- No route deletes a ticket. To erase one by hand, delete its approvals, its lines and the ticket in one transaction. Its offers and its record of addresses go with it.
 - The log names the caller of each write, so it has customers' addresses. Erasing a ticket doesn't erase those lines.
 
 ### Correcting an address
@@ -43,6 +44,7 @@
 - An approval only counts while it's the ticket's last, and is by the ticket's address. Otherwise `approved_cents` is null. So a correction takes an approved or started ticket back to quoted, and a paused one stays paused. Changing the address back doesn't restart the work.
 - A wait for parts goes on, but its storage stops until the new address approves. Days that were already due are added first, and stay, as do the lines of an offer that the old address accepted.
 - The new address is mailed the total if it awaits an answer, and each open offer, in place of any mail that was waiting. The old address isn't told. A mail can be called back until its last line goes to the relay, and not after.
+- An entry in `address_changes` is never edited, and only goes when its ticket is erased. Corrections from before there was a record have none, and nor does an address that's changed by hand in Postgres.
 - Giving the address that an open ticket already has, in any case of letters, changes nothing and mails nothing. A closed ticket gets `wrong_status` even then.
 
 ### Offers

@@ -80,6 +80,14 @@ Offers is tables.OfParent {
   parent_column = "ticket_id"
 }
 
+pub type AddressChanges {}
+
+AddressChanges is tables.OfParent {
+  Parent = Tickets
+  name = "address_change"
+  parent_column = "ticket_id"
+}
+
 pub fn tickets_of_shop(mechanic: Mechanic) -> sql.Writable<Tickets, sql.Everyone> {
   Tickets.whole().for_staff(mechanic)
 }
@@ -92,7 +100,11 @@ pub fn tickets_of_customer(customer: Customer) -> sql.Writable<Tickets, sql.OneO
 pub fn tickets_for_storage() -> owned.Whole<Tickets, auth.MemberMarker> { Tickets.whole() }
 
 // The tickets that someone may read, with all that belongs to them.
-pub type Visible { pub readonly tickets: sql.Rows<Tickets>, parents: sql.Parents<Tickets> }
+pub type Visible {
+  pub readonly tickets: sql.Rows<Tickets>,
+  parents: sql.Parents<Tickets>,
+  pub readonly has_old_addresses: Bool = false,  // They may be other customers'.
+}
 
 pub fn Visible.lines(self) -> sql.Rows<Lines> { Lines.under(@parents).readable() }
 
@@ -100,12 +112,16 @@ pub fn Visible.approvals(self) -> sql.Rows<Approvals> { Approvals.under(@parents
 
 pub fn Visible.offers(self) -> sql.Rows<Offers> { Offers.under(@parents).readable() }
 
+pub fn Visible.address_changes(self) -> sql.Rows<AddressChanges>? {
+  if @has_old_addresses { AddressChanges.under(@parents).readable() } else { none }
+}
+
 fn everything(all: sql.Writable<Tickets, sql.Everyone>) -> Visible {
   Visible { tickets: all.read_only(), parents: all.as_parents() }
 }
 
 pub fn visible_to_mechanic(mechanic: Mechanic) -> Visible {
-  everything(Tickets.whole().for_staff(mechanic))
+  Visible { ..everything(Tickets.whole().for_staff(mechanic)), has_old_addresses: true }
 }
 
 // This has no caller, so package.stet keeps it to notices.stet.

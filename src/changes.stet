@@ -14,6 +14,7 @@ fn tables(edit stored: Repair, edit group: db_group.Tables) {
   group.rows("ticket_line (ticket_id, id)", edit stored.lines)
   group.rows("approval (ticket_id, number)", edit stored.approvals)
   group.rows("offer (ticket_id, id)", edit stored.offers)
+  group.rows("address_change (ticket_id, id)", edit stored.address_changes)
 }
 
 // The id of the ticket that a route has changed, which is all that's kept for a repeated request.

@@ -281,5 +281,37 @@ pub Migrations is db.Schema {
     // finish sending a mail to that address, so it mustn't start.
     db_rules.drop("address_is_final").block_rollback(),
     db.step("count_corrections", "alter table ticket add corrections bigint not null default 0"),
+
+    // An older build would correct an address and keep no record of it, so it mustn't start.
+    db.step(
+      "create_address_change",
+      """
+        create table address_change (
+          ticket_id bigint not null references ticket on delete cascade,
+          id bigserial,
+          from_email text not null,
+          to_email text not null,
+          mechanic text not null,
+          changed_at timestamptz not null constraint changed_at_is_finite check (isfinite(changed_at)),
+          primary key (ticket_id, id))
+        """,
+    ).block_rollback(),
+    db_rules.on_update("address_change_is_final", "address_change", "false"),
+    db_rules.on_delete(
+      "address_change_is_kept",
+      "address_change",
+      "not exists (select 1 from ticket where id = old.ticket_id)",
+    ),
+
+    // This stops such a build that's still running. An edit by hand isn't counted as a correction.
+    db_rules.on_update(
+      "correction_is_recorded",
+      "ticket",
+      """
+        new.corrections = old.corrections
+        or (select from_email = old.email and to_email = new.email from address_change
+          where ticket_id = new.id order by id desc limit 1)
+        """,
+    ),
   ]
 }

@@ -80,6 +80,13 @@ claim before changes.apply(_, _, action) inside http.run_route, storage.add_day 
   if action is :work(_) { http.Call<access.Mechanic>.verified returned _ }
 }
 
+// A correction is made in the name of the mechanic who signed in for this request.
+claim before changes.apply(_, _, action) inside http.run_route, storage.add_day {
+  if action is :work(:correct_email(_, name)) {
+    any http.Call<access.Mechanic>.verified returned mechanic { mechanic.id == name }
+  }
+}
+
 // A request only changes the ticket in its path, and the storage job the one that's due.
 claim before changes.apply(_, id, _) inside http.run_route, storage.add_day {
   any storage.ticket_id(_) returned due { due == id }

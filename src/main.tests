@@ -715,7 +715,8 @@ test "an offer is shown with its total, and leaves the repair as it was" {
     (id, ann) = in_progress(8_000)
     _ = quoted("bo", 500)
     made = offer_wheel(id)
-    expect made.status() == 201 and made.body == ann.get("/tickets/{id}").body
+    expect made.status() == 201
+    expect made.body.replace(`,"address_changes":[]`, "") == ann.get("/tickets/{id}").body
     expect made.text_at("status") == "in_progress" and made.int_at("estimate_cents") == 8_000
     expect made.int_at("lines.size") == 1 and offers(made) == ["17000"]
     expect made.text_at("offers.0.reason") == "Cracked rim"
@@ -1111,7 +1112,9 @@ test "a corrected draft keeps all but its address, and its quote goes to the new
     before = add_part(id, 3_000)
     corrected = correct(id, "Ann@Example.com")
     expect corrected.status() == 200 and corrected.text_at("status") == "draft"
-    expect corrected.body == before.body.replace("anne@example.com", "ann@example.com")
+    expect address_changes(corrected) == ["anne@example.com to ann@example.com by max"]
+    expect corrected.body.replace(corrected.json_at("address_changes"), "[]")
+      == before.body.replace("anne@example.com", "ann@example.com")
     expect consistently(5s, () => since.outgoing_calls("MAIL").is_empty())
 
     _ = tell(id, "quote")
@@ -1218,7 +1221,9 @@ test "whatever fails, a retried correction is made and mailed" {
     since = after_mail_is_sent()
     simulate(() => { _ = correct(id, "ann@example.com", retrying) })
 
-    expect correct(id, "ann@example.com", retrying).text_at("email") == "ann@example.com"
+    retried = correct(id, "ann@example.com", retrying)
+    expect retried.text_at("email") == "ann@example.com"
+    expect address_changes(retried) == ["anne@example.com to ann@example.com by max"]
     expect becomes_true(30m, () => has_notice(since, "80.00") and not offer_mails(since).is_empty())
     expect since.outgoing_calls("MAIL anne@example.com").is_empty()
   })
@@ -1411,6 +1416,25 @@ test "a correction that's refused, repeated or changes nothing adds nothing to t
     _ = tell(id, "cancel")
     expect conflict(correct(id, "bo@example.com")) == "wrong_status"
     expect address_changes(ticket(id)) == [bo_to_ann]
+  })
+}
+
+test "corrections that race are each recorded with the address that they replaced" {
+  with_server(() => {
+    id = take_in("bo")
+    (maxs, mias) = simulate(
+      only: [],
+      () => tasks.all(() => correct_to_ann(id), () => correct(id, "anne@example.com", mia())),
+    )
+
+    expect maxs.status() == 200 and mias.status() == 200
+    now = ticket(id)
+    expect address_changes(now)
+      == if now.text_at("email") == "anne@example.com" {
+        [bo_to_ann, "ann@example.com to anne@example.com by mia"]
+      } else {
+        ["bo@example.com to anne@example.com by mia", "anne@example.com to ann@example.com by max"]
+      }
   })
 }
 
@@ -1814,6 +1838,25 @@ test "an edit by hand can't pass an approval to another address, or readdress a 
   })
 }
 
+test "an edit by hand can't rewrite the record of addresses, and an older build can't skip it" {
+  with_server(() => {
+    id = take_in("bo")
+    as_older_build: List<sql.Statement> = [
+      "update ticket set email = 'eve@example.com', corrections = corrections + 1",
+    ]
+    expect by_hand(as_older_build).contains("correction_is_recorded")
+
+    before = correct_to_ann(id).body
+    expect by_hand(as_older_build).contains("correction_is_recorded")
+    expect by_hand(["update address_change set mechanic = 'mia'"])
+      .contains("address_change_is_final")
+    expect by_hand(["delete from address_change"]).contains("address_change_is_kept")
+    expect by_hand(["insert into address_change values ({id}, 9, 'a', 'b', 'max', 'infinity')"])
+      == "changed_at_is_finite"
+    expect ticket(id).body == before
+  })
+}
+
 test "an edit by hand can't rewrite a ticket's approvals" {
   with_server(() => {
     id = approved_twice()
@@ -1871,7 +1914,8 @@ test "an edit by hand can't change or reopen an offer, or leave one open that sh
     (id, ann) = in_progress()
     free = add_part(id, 0).int_at("lines.1.id")
     (open, ended) = (offer_part(id, 500, replaces: [free]), offer_part(id, 600))
-    before = reject(ann, id, ended).body
+    _ = reject(ann, id, ended)
+    before = ticket(id).body
     for status in ["open", "accepted"] {
       expect by_hand(["update offer set status = {status} where id = {ended}"])
         .contains("offer_ends_once")
@@ -2003,9 +2047,10 @@ test "a whole ticket can still be erased by hand" {
   with_server(() => {
     id = approved_twice()
     _ = offer_part(id, 100, replaces: column(ticket(id), "lines", "id"))
+    _ = correct(id, "bo@example.com")
     expect by_hand(["delete from approval", "delete from ticket_line", "delete from ticket"])
       == "saved"
-    expect ticket(id).status() == 404
+    expect ticket(id).status() == 404 and test_db.rows("select id from address_change").is_empty()
   })
 }
 

@@ -55,13 +55,16 @@ pub Ticket is Row
 pub data Approval { email: Text, total_cents: Total, approved_at: Moment }
 pub Approval is Json, Row
 
-// A ticket with all that belongs to it. Lines and offers are keyed by id, and approvals are
-// numbered from 1.
+pub data AddressChange { from_email: Text, to_email: Text, mechanic: Text, changed_at: Moment }
+pub AddressChange is Json, Row
+
+// A ticket with all that belongs to it. Approvals are numbered from 1, and the rest go by id.
 pub data Repair {
   ticket: Ticket = Ticket {},
   lines: Map<Int, Line> = Map(),
   approvals: Map<Int, Approval> = Map(),
   offers: Map<Int, Offer> = Map(),
+  address_changes: Map<Int, AddressChange> = Map(),
 }
 
 // What a mechanic can do.
@@ -77,7 +80,7 @@ pub type Work =
   | cancel
   | make_offer(Terms)
   | withdraw_offer(id: Int)
-  | correct_email(Text)
+  | correct_email(email: Text, mechanic: Text)
 
 pub type Decision = approve | decline
 
@@ -180,7 +183,7 @@ spec fn Repair.allows(self, work: Work) -> Bool {
       and terms.replaces.all(id => @lines.get(id) is some(line) and line.kind is :labor | :part)
       and @has_room_for_all(terms)
     :withdraw_offer(id) => @offers.get(id) is some(offer) and offer.status is :open
-    :wait_for_parts | :receive_parts | :cancel | :correct_email(_) => true
+    :wait_for_parts | :receive_parts | :cancel | :correct_email(_, _) => true
   }
 }
 
@@ -202,8 +205,8 @@ spec fn Action.status_after(self, ticket: Ticket) -> Status {
     :work(:wait_for_parts) if status is :in_progress => :approved
     :work(:finish) => :finished
     :work(:cancel) => :canceled
-    :work(:correct_email(email)) if email != ticket.email and status is :approved | :in_progress =>
-      :quoted
+    :work(:correct_email(email, _))
+      if email != ticket.email and status is :approved | :in_progress => :quoted
     else => status
   }
 }
@@ -469,7 +472,8 @@ pub fn Repair.apply(edit self, action: Action, now: Moment) -> Mailing {
 
   // Only a correction changes the address, and each change is counted.
   claim if succeeds {
-    @ticket.email == if action is :work(:correct_email(email)) { email } else { was.ticket.email }
+    @ticket.email
+      == if action is :work(:correct_email(email, _)) { email } else { was.ticket.email }
   }
 
   claim if succeeds {
@@ -477,14 +481,40 @@ pub fn Repair.apply(edit self, action: Action, now: Moment) -> Mailing {
       == was.ticket.corrections + if @ticket.email != was.ticket.email { 1 } else { 0 }
   }
 
+  // Each change of address is recorded once, with both addresses, who made it and when. Nothing
+  // else adds to that record.
+  claim if succeeds {
+    @address_changes.size
+      == was.address_changes.size + if @ticket.email != was.ticket.email { 1 } else { 0 }
+  }
+
+  claim every id: Int {
+    if succeeds and not was.address_changes.has(id) and @address_changes.get(id) is some(added) {
+      action is :work(:correct_email(_, mechanic))
+        and added.from_email == was.ticket.email
+        and added.to_email == @ticket.email
+        and added.mechanic == mechanic
+        and added.changed_at == now
+    }
+  }
+
+  // No entry in it is ever changed or removed.
+  claim every id: Int {
+    if succeeds and was.address_changes.has(id) {
+      @address_changes.get(id) == was.address_changes.get(id)
+    }
+  }
+
   // A correction leaves the lines, the estimate, the approvals and the offers as they were.
-  claim if is_done and action is :work(:correct_email(_)) {
-    identical(self, Repair { ..was, ticket: @ticket })
+  claim if is_done and action is :work(:correct_email(_, _)) {
+    identical(self, Repair { ..was, ticket: @ticket, address_changes: @address_changes })
       and @ticket.estimate_cents == was.ticket.estimate_cents
   }
 
   // Giving the address that it has changes nothing at all.
-  claim if is_done and action == :work(:correct_email(was.ticket.email)) { identical(self, was) }
+  claim if is_done and action is :work(:correct_email(email, _)) and email == was.ticket.email {
+    identical(self, was)
+  }
 
   // Nobody inherits another address's go-ahead.
   claim if is_done and @ticket.email != was.ticket.email {
@@ -504,12 +534,12 @@ pub fn Repair.apply(edit self, action: Action, now: Moment) -> Mailing {
   claim if succeeds { result.to_new_address == (@ticket.email != was.ticket.email) }
 
   asked_before = @ticket.total_to_answer()
-  to_new_address = action is :work(:correct_email(email)) and email != @ticket.email
+  to_new_address = action is :work(:correct_email(email, _)) and email != @ticket.email
   match action {
     // This comes first, so that a stranger learns nothing from the other refusals.
     :answer_offer(answer) if answer.email != @ticket.email => fail Refusal.not_their_ticket
     :work(_) | :answer_offer(_) if @can_add_storage_day(now) => fail Refusal.storage_day_first
-    :work(work) => @do_work(work)
+    :work(work) => @do_work(work, now)
     :answer(answer) => @take_answer(answer, now)
     :answer_offer(answer) => @take_offer_answer(answer, now)
     :add_storage_day => @add_storage_day(now)
@@ -535,7 +565,7 @@ fn Ticket.total_to_answer(self) -> Total? {
   if @status.awaits_answer { @estimate_cents } else { none }
 }
 
-fn Repair.do_work(edit self, work: Work) {
+fn Repair.do_work(edit self, work: Work, now: Moment) {
   // A closed ticket's offers have all ended, which is the refusal that a withdrawal gets.
   if @ticket.status.is_closed and work is not :withdraw_offer(_) {
     fail Refusal.wrong_status(@ticket.status)
@@ -575,13 +605,15 @@ fn Repair.do_work(edit self, work: Work) {
     :cancel => @ticket.status = :canceled
     :make_offer(terms) => @make_offer(terms)
     :withdraw_offer(id) => @end_offer(id, :withdrawn)
-    :correct_email(email) => @correct_email(email)
+    :correct_email(email, mechanic) => @correct_email(email, mechanic, now)
   }
 }
 
 // Whoever approved at the old address may have been a stranger, so the new one has to be asked.
-fn Repair.correct_email(edit self, email: Str) {
+fn Repair.correct_email(edit self, email: Str, mechanic: Str, now: Moment) {
   if email == @ticket.email { return }
+  change = AddressChange { from_email: @ticket.email, to_email: email, mechanic, changed_at: now }
+  maps.add(edit @address_changes, change)
   @ticket.email = email
   @ticket.corrections += 1
   @ticket.approved_cents = @last_approved_cents()

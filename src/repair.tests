@@ -108,9 +108,9 @@ test "other work doesn't put off a storage day, and a full ticket still gets it"
 
 test "changing an address back doesn't restart the work" {
   var repair = started_at(1_000)
-  repair.work(:correct_email("bo@example.com"))
+  repair.work(:correct_email("bo@example.com", "max"))
   expect repair.ticket.approved_cents is none
-  repair.work(:correct_email("ann@example.com"))
+  repair.work(:correct_email("ann@example.com", "max"))
   expect repair.ticket.approved_cents == 1_000
   expect repair.work(:start) fails :wrong_status(:quoted)
 }

@@ -4,7 +4,7 @@ import json { Json }
 import sql { Row }
 import server/db { Tx }
 import ./access { Visible }
-import ./repair { Approval, Line, LineKind, Offer, OfferStatus, Status }
+import ./repair { AddressChange, Approval, Line, LineKind, Offer, OfferStatus, Status }
 
 pub data Summary {
   id: Int,
@@ -67,7 +67,8 @@ pub data TicketView {
   lines: List<LineView>,
   approvals: List<Approval>,
   offers: List<OfferView>,
-  corrections: Int = 0,  // for the mail jobs
+  address_changes: List<AddressChange>?,  // for mechanics
+  corrections: Int = 0,                   // for the mail jobs
 }
 
 pub TicketView is Json { skip corrections }
@@ -89,6 +90,8 @@ pub fn find(edit tx: Tx, visible: Visible, id: Int) -> TicketView? {
   offers = tx.all<OfferRow>("select * from {visible.offers()} where ticket_id = {id} order by id")
   approvals =
     tx.all<Approval>("select * from {visible.approvals()} where ticket_id = {id} order by number")
+  address_changes = visible.address_changes()
+    .map(rows => tx.all<AddressChange>("select * from {rows} where ticket_id = {id} order by id"))
   TicketView {
     summary: format.Flat(ticket.summary),
     problem: ticket.problem,
@@ -96,6 +99,7 @@ pub fn find(edit tx: Tx, visible: Visible, id: Int) -> TicketView? {
     lines: line_rows.map(row => line_view(row.id, row.line)),
     approvals,
     offers: offers.map(row => offer_view(row.id, row.offer, lines)),
+    address_changes,
     corrections: ticket.corrections,
   }
 }

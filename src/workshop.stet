@@ -55,7 +55,8 @@ fn take_in(mechanic: Mechanic, edit tx: Tx, new: NewTicket) -> Changed {
 data Correction is Json { email: Text }
 
 fn correct_email(mechanic: Mechanic, edit tx: Tx, id: Int, new: Correction) -> Changed {
-  changes.by_mechanic(edit tx, mechanic, id, :correct_email(address.normalize(new.email)))
+  email = address.normalize(new.email)
+  changes.by_mechanic(edit tx, mechanic, id, :correct_email(email, mechanic.id))
 }
 
 data NewLine is Json {

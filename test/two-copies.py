@@ -221,7 +221,14 @@ def race_to_correct(path):
 
     ok("PUT", f"{path}/email", {"email": "last@example.com"})
     received("last@example.com", 51)
-    assert ok("PUT", f"{path}/email", {"email": "ann@example.com"}) == before
+    after = ok("PUT", f"{path}/email", {"email": "ann@example.com"})
+    assert {**after, "address_changes": []} == before
+
+    # Each entry begins where the last one ended.
+    olds, news = ([change[end] for change in after["address_changes"]] for end in ["from_email", "to_email"])
+    assert olds == ["ann@example.com"] + news[:-1], (olds, news)
+    assert sorted(news[:-2]) == sorted(f"typo{i}@example.com" for i in range(12)), news
+    assert news[-2:] == ["last@example.com", "ann@example.com"], news
 
 
 def race_to_make_the_largest_offers():
