@@ -1438,6 +1438,48 @@ test "corrections that race are each recorded with the address that they replace
   })
 }
 
+// ## Other customers' addresses
+
+// The address on each approval, or "null".
+fn approvers(shown: Reply) -> List<Text> {
+  List.filled_by(shown.int_at("approvals.size"), i => {
+    shown.json_at("approvals.{i}.email").replace("\"", "")
+  })
+}
+
+test "a customer sees another address's approval, but not that address" {
+  with_server(() => {
+    (id, ann, anne) = (quoted("anne", 8_000), confirmed("ann"), confirmed("anne"))
+    given_at = approved_at(answer(anne, id, "approve", 8_000), 0)
+    _ = correct_to_ann(id)
+    seen = ann.get("/tickets/{id}")
+    expect approvers(seen) == ["null"] and approved_totals(seen) == [8_000]
+    expect approved_at(seen, 0) == given_at
+
+    retrying = ann.with_header("idempotency-key", "approval")
+    approved = answer(retrying, id, "approve", 8_000)
+    expect approvers(approved) == ["null", "ann@example.com"]
+    expect approvers(ticket(id)) == ["anne@example.com", "ann@example.com"]
+
+    _ = correct(id, "anne@example.com")
+    expect approvers(anne.get("/tickets/{id}")) == ["anne@example.com", "null"]
+
+    _ = correct_to_ann(id)
+    for reply in [
+      seen,
+      approved,
+      answer(retrying, id, "approve", 8_000),
+      reject(ann, id, offer_part(id, 500)),
+      accept(ann, id, offer_part(id, 600), 8_600),
+      answer(ann, add_part(id, 5_000).int_at("id"), "decline", 13_600),
+      ann.get("/tickets"),
+    ] {
+      expect reply.status() == 200
+      expect not reply.contains("anne@example.com") and not reply.contains("address_changes")
+    }
+  })
+}
+
 // ## The server beside a plain model
 // The model is written from SPEC.md and NOTES.md, and shares no code with the server. It checks
 // what the proofs leave out: that each route asks for its own action, and what's saved and shown.
