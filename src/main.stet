@@ -22,6 +22,7 @@ import ./outbox { Outbox }
 import ./repair { Repair }
 import ./storage
 import ./tickets
+import ./views
 import ./workshop
 
 // ## Rules for every route and job
@@ -121,6 +122,13 @@ claim before tables.OfMember.as_parents(member, _) inside http.run_route {
 
 claim before owned.Whole.for_staff(_, _) inside http.run_route {
   http.Call<access.Mechanic>.verified returned _
+    or any http.Call<access.CustomerOrMechanic>.verified returned user { user.staff is not none }
+}
+
+// Only a mechanic's request is shown the addresses that a ticket once had.
+claim before views.find(_, visible, _) inside http.run_route, notices.send, notices.send_offer {
+  not visible.has_old_addresses
+    or http.Call<access.Mechanic>.verified returned _
     or any http.Call<access.CustomerOrMechanic>.verified returned user { user.staff is not none }
 }
 

@@ -1793,6 +1793,14 @@ fn compare_with_model(all_steps: [Step]) {
 
       expect clients[1 - Int(model.owner)].get("/tickets/{id}").status() == 404
       seen = clients[Int(model.owner)].get("/tickets/{id}")
+      expect Owner.all.all(owner => seen.contains("{owner}@example.com") == (owner == model.owner))
+      expect approvers(seen) == model.approvals.map(((by, _)) => if by == model.owner {
+        "{by}@example.com"
+      } else {
+        "null"
+      })
+
+      expect approvers(ticket(id)) == model.approvals.map(((by, _)) => "{by}@example.com")
       expect seen.text_at("status") == model.status
       expect seen.int_at("estimate_cents") == model.total()
       expect column(seen, "lines", "total_cents") == model.lines()

@@ -84,6 +84,12 @@ data LineRow is Row { id: Int, line: Line }
 data OfferRow is Row { id: Int, offer: Offer }
 
 pub fn find(edit tx: Tx, visible: Visible, id: Int) -> TicketView? {
+  // Unless it's for someone who may see old addresses, the only one in it is the ticket's own.
+  claim if succeeds and result is some(view) and not visible.has_old_addresses {
+    view.address_changes is none
+      and view.approvals.all(approval => approval.email == view.summary.value.email)
+  }
+
   ticket = try tx.find<TicketRow>(visible.tickets, id)
   line_rows = tx.all<LineRow>("select * from {visible.lines()} where ticket_id = {id} order by id")
   lines = Map.of(line_rows, row => (row.id, row.line))
