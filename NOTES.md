@@ -1,8 +1,7 @@
 # Notes
 
 ## Open questions
-- What should correcting an address do once the old address has approved the ticket? That may have been a stranger, so by rule 2 the work can't go on, and by rule 4 the approval can't be rewritten. Today the correction is made, and the work stops until the new address approves. The other choice is to refuse it.
-- May the new address see who gave such an approval? Today the ticket shows all of its approvals, each with its address.
+None.
 
 ## Rules that must always hold
 1. My estimate is the sum of my ticket's lines, to the cent.
@@ -17,6 +16,7 @@
 10. Only a mechanic can correct a ticket's address, and the correction itself never changes the lines or the estimate.
 11. Once a ticket has been corrected, its mail goes to the new address, including mail that was still waiting to be sent.
 12. Each change that a mechanic makes to a ticket's address is on record, once, with the address before it and who made it.
+13. I'm never shown an address that my ticket once had, or that approved it, unless it's my own.
 
 ## Other rules that a user would notice
 - The first quote is approved online, like any other total. Nobody can approve at the counter.
@@ -40,7 +40,7 @@
 - The log names the caller of each write, so it has customers' addresses. Erasing a ticket doesn't erase those lines.
 
 ### Correcting an address
-- A mechanic can correct the address of any open ticket. It keeps its number, lines, offers and storage price, and the old address can no longer see or answer it. Other tickets and sessions stay as they are.
+- A mechanic can correct the address of any open ticket, even one that the old address has approved. It keeps its number, lines, offers and storage price, and the old address can no longer see or answer it. Other tickets and sessions stay as they are.
 - An approval only counts while it's the ticket's last, and is by the ticket's address. Otherwise `approved_cents` is null. So a correction takes an approved or started ticket back to quoted, and a paused one stays paused. Changing the address back doesn't restart the work.
 - A wait for parts goes on, but its storage stops until the new address approves. Days that were already due are added first, and stay, as do the lines of an offer that the old address accepted.
 - The new address is mailed the total if it awaits an answer, and each open offer, in place of any mail that was waiting. The old address isn't told. A mail can be called back until its last line goes to the relay, and not after.

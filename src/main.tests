@@ -1300,7 +1300,7 @@ test "an approval by the old address is kept, but no work goes on until the new 
 
     approved = answer(ann, id, "approve", total)
     expect approved_totals(approved) == [17_000, total]
-    expect approved.json_at("approvals.0") == before.json_at("approvals.0")
+    expect ticket(id).json_at("approvals.0") == before.json_at("approvals.0")
     expect approved.text_at("approvals.1.email") == "ann@example.com"
     expect tell(id, "start").text_at("status") == "in_progress"
   })

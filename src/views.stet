@@ -60,12 +60,20 @@ fn offer_view(id: Int, offer: Offer, lines: Map<Int, Line>) -> OfferView {
   }
 }
 
+pub data ApprovalView { email: Text?, total_cents: Int, approved_at: Moment }
+pub ApprovalView is Json { writes_null = true }
+
+fn approval_view(approval: Approval, shows_email: Bool) -> ApprovalView {
+  Approval { email, total_cents, approved_at } = approval
+  ApprovalView { email: if shows_email { email } else { none }, total_cents, approved_at }
+}
+
 pub data TicketView {
   summary: format.Flat<Summary>,
   problem: Text,
   storage_cents_per_day: Int,
   lines: List<LineView>,
-  approvals: List<Approval>,
+  approvals: List<ApprovalView>,
   offers: List<OfferView>,
   address_changes: List<AddressChange>?,  // for mechanics
   corrections: Int = 0,                   // for the mail jobs
@@ -87,7 +95,9 @@ pub fn find(edit tx: Tx, visible: Visible, id: Int) -> TicketView? {
   // Unless it's for someone who may see old addresses, the only one in it is the ticket's own.
   claim if succeeds and result is some(view) and not visible.has_old_addresses {
     view.address_changes is none
-      and view.approvals.all(approval => approval.email == view.summary.value.email)
+      and view.approvals.all(
+        given => given.email is none or given.email == view.summary.value.email
+      )
   }
 
   ticket = try tx.find<TicketRow>(visible.tickets, id)
@@ -96,14 +106,20 @@ pub fn find(edit tx: Tx, visible: Visible, id: Int) -> TicketView? {
   offers = tx.all<OfferRow>("select * from {visible.offers()} where ticket_id = {id} order by id")
   approvals =
     tx.all<Approval>("select * from {visible.approvals()} where ticket_id = {id} order by number")
-  address_changes = visible.address_changes()
-    .map(rows => tx.all<AddressChange>("select * from {rows} where ticket_id = {id} order by id"))
+  address_changes = if visible.address_changes() is some(rows) {
+    tx.all<AddressChange>("select * from {rows} where ticket_id = {id} order by id")
+  } else {
+    none
+  }
+
   TicketView {
     summary: format.Flat(ticket.summary),
     problem: ticket.problem,
     storage_cents_per_day: ticket.storage_cents_per_day,
     lines: line_rows.map(row => line_view(row.id, row.line)),
-    approvals,
+    approvals: approvals.map(given => {
+      approval_view(given, visible.has_old_addresses or given.email == ticket.summary.email)
+    }),
     offers: offers.map(row => offer_view(row.id, row.offer, lines)),
     address_changes,
     corrections: ticket.corrections,
