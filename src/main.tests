@@ -1480,6 +1480,66 @@ test "a customer sees another address's approval, but not that address" {
   })
 }
 
+// ## The total in an offer's mail
+
+// Waits for the one offer that's mailed to this customer.
+fn offer_mail(since: scenarios.Checkpoint, name: Str = "ann") -> Text {
+  _ = after_mail_is_sent()
+  mails = offer_mails(since, name)
+  expect mails.size == 1
+  copy mails[0]
+}
+
+// The total if accepted, and the last approval.
+fn offer_amounts(mail: Str) -> (Int?, Int?) {
+  (cents_after(mail, "The total if accepted is "), cents_after(mail, "You last approved "))
+}
+
+fn cents_after(mail: Str, words: Str) -> Int? {
+  amount = try (try mail.cut_text(words).1).words().first()
+  amount.replace(",", "").replace(".", "").to_int() else panic("an amount follows those words")
+}
+
+test "a free offer's mail shows the rise that accepting it would approve" {
+  with_server(() => {
+    (id, ann) = in_progress(8_000)
+    expect add_part(id, 30_000).text_at("status") == "paused"
+    (since, bell) = (checkpoint(), offer_part(id, 0))
+    mail = offer_mail(since)
+    expect mail.contains("It costs the same.")
+    expect mail.contains(
+      "The total if accepted is 380.00 for now, and may still move. You last approved 80.00."
+    )
+
+    expect conflict(accept(ann, id, bell, 8_000)) == "total_changed"
+    expect accept(ann, id, bell, 38_000).text_at("status") == "approved"
+  })
+}
+
+test "an offer's mail names no approval before the first, and isn't sent again if its total moves" {
+  with_server(() => {
+    (since, id) = (checkpoint(), quoted("ann", 8_000))
+    _ = offer_part(id, 2_500, replaces: [add_part(id, 3_000).int_at("lines.1.id")])
+    mail = offer_mail(since)
+    expect mail.contains("5.00 less") and offer_amounts(mail) == (10_500, none)
+
+    _ = add_part(id, 100)
+    expect offer_mail(since) == mail
+  })
+}
+
+test "an offer's mail only names an approval by the address that it goes to" {
+  with_server(() => {
+    (since, id) = (checkpoint(), quoted("anne", 8_000))
+    _ = (answer(confirmed("anne"), id, "approve", 8_000), offer_wheel(id))
+    annes = offer_mail(since, "anne")
+    expect annes.contains("90.00 more") and offer_amounts(annes) == (17_000, 8_000)
+
+    _ = correct_to_ann(id)
+    expect offer_amounts(offer_mail(since)) == (17_000, none)
+  })
+}
+
 // ## The server beside a plain model
 // The model is written from SPEC.md and NOTES.md, and shares no code with the server. It checks
 // what the proofs leave out: that each route asks for its own action, and what's saved and shown.
