@@ -1540,6 +1540,35 @@ test "an offer's mail only names an approval by the address that it goes to" {
   })
 }
 
+type Hours = Int where 0 <= it <= 240
+
+// The storage job and the mail's job start together, so the mail may be written before the days
+// that are due have been added. Accepting adds them first. Three would pause the cheaper ticket.
+test "after any outage, the total in an offer's mail is the one to accept" (
+  down: Hours,
+  is_dear: Bool,
+) {
+  set_time_limit(5m)
+  with_server(() => {
+    approved = if is_dear { 100_000 } else { 10_000 }
+    (id, ann) = in_progress(approved)
+    _ = (tell(id, "wait-for-parts"), after_mail_is_sent())
+    set_peer("smtp", :down)
+    bell = offer_part(id, 500)
+    wait(2s)
+    kill()
+
+    move_clock(1h * down)
+    set_peer("smtp", :ok)
+    since = checkpoint()
+    start([])
+    (total, last_approved) = offer_amounts(offer_mail(since))
+    expect last_approved == approved
+    expect total is some(cents)
+      and approved_totals(accept(ann, id, bell, cents)) == [approved, cents]
+  })
+}
+
 // ## The server beside a plain model
 // The model is written from SPEC.md and NOTES.md, and shares no code with the server. It checks
 // what the proofs leave out: that each route asks for its own action, and what's saved and shown.
@@ -1606,7 +1635,7 @@ data Model {
   is_waiting: Bool = false,
   hours_owed: Int = 0,
   mailed: List<(Owner, Int)> = [],
-  offers_mailed: List<Owner> = [],
+  offers_mailed: List<(Owner, (Int?, Int?))> = [],  // with each mail's `offer_amounts`
 }
 
 fn Model.approved(self) -> Int? {
@@ -1617,8 +1646,13 @@ fn Model.approved(self) -> Int? {
 fn Model.has_all_mail(self, since: scenarios.Checkpoint) -> Bool {
   Owner.all.all(owner => {
     totals = @mailed.filter(mail => mail.0 == owner).map(mail => mail.1)
+    offered = @offers_mailed.filter(mail => mail.0 == owner).map(mail => mail.1)
+    sent = offer_mails(since, owner.name).map(mail => offer_amounts(mail))
     mailed_totals(since, owner.name) == totals
-      and offer_mails(since, owner.name).size == @offers_mailed.count(to => to == owner)
+      and sent.size == offered.size
+      and offered.all(
+        amounts => sent.count(other => other == amounts) == offered.count(other => other == amounts)
+      )
   })
 }
 
@@ -1634,11 +1668,16 @@ fn Model.add(edit self, cents: Int) {
   @parts.push(ModelLine { serial: @serials, cents })
 }
 
+fn Model.total_with(self, made: ModelOffer) -> Int {
+  @total() + made.cents - (made.replaced?.cents else 0)
+}
+
 fn Model.shown_offers(self) -> List<Text> {
-  @offers.map(made => {
-    total = @total() + made.cents - (made.replaced?.cents else 0)
-    if made.status == "open" { "{total}" } else { copy made.status }
-  })
+  @offers.map(made => if made.status == "open" { "{@total_with(made)}" } else { copy made.status })
+}
+
+fn Model.mail_offer(edit self, made: ModelOffer) {
+  @offers_mailed.push((@owner, (@total_with(made), @approved())))
 }
 
 fn Model.end_offer(edit self, which: Which, status: Str) -> ModelOffer? {
@@ -1653,8 +1692,9 @@ fn Model.try_offer_step(edit self, step: OfferStep) -> Bool {
     :make(part, replaces_last) => {
       if @status == "draft" or (replaces_last and @parts.is_empty()) { return false }
       replaced = if replaces_last { @parts.last() } else { none }
-      @offers.push(ModelOffer { cents: part.cents, replaced })
-      @offers_mailed.push(@owner)
+      made = ModelOffer { cents: part.cents, replaced }
+      @offers.push(made)
+      @mail_offer(made)
     }
     :accept(which) => {
       made = @end_offer(which, "accepted") else return false
@@ -1712,7 +1752,7 @@ fn Model.try_step(edit self, step: Step) -> Bool {
       @address_changes.push("{@owner}@example.com to {owner}@example.com by {by}")
       @owner = owner
       _ = @advance(["approved", "in_progress"], "quoted")
-      @offers_mailed.grow_by(@offers.count(made => made.status == "open"), owner)
+      for open in @offers.filter(made => made.status == "open") { @mail_offer(open) }
     }
   }
 
