@@ -17,6 +17,7 @@ None.
 11. Once a ticket has been corrected, its mail goes to the new address, including mail that was still waiting to be sent.
 12. Each change that a mechanic makes to a ticket's address is on record, once, with the address before it and who made it.
 13. I'm never shown an address that my ticket once had, or that approved it, unless it's my own.
+14. The total in an offer's mail is exactly what accepting would have approved when the mail was written.
 
 ## Other rules that a user would notice
 - The first quote is approved online, like any other total. Nobody can approve at the counter.
@@ -55,4 +56,5 @@ None.
 - An open offer lapses when its ticket closes, or when a line that it replaces is edited, even to the same values, or is removed, whether by a mechanic or by another offer.
 - The limits on lines and on the estimate apply to the result, both when an offer is made and when it's accepted. An offer that no longer fits stays open.
 - Answering or withdrawing an offer that has ended gets `offer_closed`, even on a closed ticket. For an open one, `total_changed` comes before the limits.
-- Each offer is mailed with its reason, the lines offered and replaced, how much more or less it costs, and where to answer. The mail says that accepting approves the whole new total, and that saying no doesn't cancel the repair. It doesn't give that total, which can move.
+- Each offer is mailed with its reason, the lines offered and replaced, how much more or less it costs, and where to answer. The mail says that accepting approves the whole new total, and that saying no doesn't cancel the repair.
+- The mail also gives that total, counting any storage days that are due but not yet added, and says that it may still move. If an approval counts, it gives that amount too. A total that moves later doesn't send it again.

@@ -183,7 +183,7 @@ pub fn deliver_offers(mailer: Outbox, shop_url: Str) {
 
 fn send_offer(mailer: Outbox, shop_url: Str, job: jobs.Job<OfferNotice>) {
   // Only this job's offer is mailed, to its ticket's own address, and only if it was open.
-  claim before offer_wording(view, offer, _) {
+  claim before offer_wording(view, offer, _, _) {
     any views.find(_, _, id) returned some(found) {
       id == job.value.ticket_id
         and identical(found, view)
@@ -194,7 +194,7 @@ fn send_offer(mailer: Outbox, shop_url: Str, job: jobs.Job<OfferNotice>) {
   }
 
   claim before Outbox.send_if(_, to, _, text, _, _) {
-    any offer_wording(view, _, _) returned written {
+    any offer_wording(view, _, _, _) returned written {
       written == text and smtp.Address.parse(view.summary.value.email) == to
     }
   }
@@ -212,9 +212,9 @@ fn send_offer(mailer: Outbox, shop_url: Str, job: jobs.Job<OfferNotice>) {
 
   claim never uses mail.try_send_smtp
 
-  (view, offer) = find_open(job.value) else return
+  (view, offer, storage_due) = find_open(job.value) else return
   subject = "An offer for bike repair {job.value.ticket_id}"
-  text = offer_wording(view, offer, shop_url)
+  text = offer_wording(view, offer, storage_due, shop_url)
   verdict = mailer.send_if(recipient(view), subject, text, job.idempotency_key, () => {
     claim if succeeds and result {
       any views.find(_, _, id) returned some(found) {
@@ -222,27 +222,40 @@ fn send_offer(mailer: Outbox, shop_url: Str, job: jobs.Job<OfferNotice>) {
       }
     }
 
-    find_open(job.value) is some((latest, _))
+    find_open(job.value) is some((latest, _, _))
       and latest.summary.value.email == view.summary.value.email
   })
 
   retry_unless_sent(verdict, job.value.ticket_id, job.added_at)
 }
 
-// It's none if the offer has ended, its ticket has been erased, or a later job has a new address.
-fn find_open(notice: OfferNotice) -> (TicketView, OfferView)? {
-  view = try db.snapshot(tx => views.find(edit tx, access.visible_to_notices(), notice.ticket_id))
+// Also returns the price of the storage days that are due. It's none if the offer has ended, its
+// ticket has been erased, or a later job has a new address.
+fn find_open(notice: OfferNotice) -> (TicketView, OfferView, Int)? {
+  (view, storage_due) = try db.snapshot(tx => {
+    visible = access.visible_to_notices()
+    found = try views.find(edit tx, visible, notice.ticket_id)
+    some((found, views.storage_due_cents(edit tx, visible, notice.ticket_id)))
+  })
+
   if view.corrections != notice.corrections { return none }
   offer = try view.offers.first_where(made => made.id == notice.offer_id and made.status is :open)
-  (view, offer)
+  (view, offer, storage_due)
 }
 
-// The mail gives the difference and not the total, which may have moved by the time it's read.
-fn offer_wording(view: TicketView, offer: OfferView, shop_url: Str) -> Text {
+fn offer_wording(view: TicketView, offer: OfferView, storage_due: Int, shop_url: Str) -> Text {
   ticket = view.summary.value
   total_cents = offer.total_if_accepted_cents else panic("an open offer has a total")
   replaced = view.lines.filter(line => line.id is some(id) and offer.replaces.has(id))
   instead = if replaced.is_empty() { "" } else { "\nIn place of:\n{listed(replaced)}" }
+  last_approval = if ticket.approved_cents is some(approved) {
+    " You last approved {money(approved)}."
+  } else {
+    ""
+  }
+
+  // Accepting would first add the storage days that are due, and approve them too.
+  to_approve = money(total_cents + storage_due)
 
   """
     Ticket {ticket.id}: {ticket.bike}
@@ -252,6 +265,8 @@ fn offer_wording(view: TicketView, offer: OfferView, shop_url: Str) -> Text {
     {listed(offer.lines)}{instead}
 
     It costs {difference(total_cents - ticket.estimate_cents)}. Accepting it approves the whole new total for the repair. Saying no doesn't cancel the repair.
+
+    The total if accepted is {to_approve} for now, and may still move.{last_approval}
 
     To see that total, and accept or reject the offer, confirm this address at
     {shop_url}

@@ -675,6 +675,17 @@ fn Repair.add_storage_day(edit self, now: Moment) {
   @reprice()
 }
 
+// What the storage days that are due will add to the estimate, before any other change is made.
+pub fn storage_due_cents(ticket: Ticket, take lines: Map<Int, Line>, now: Moment) -> Int {
+  var repair = Repair { ticket, lines }
+  while repair.can_add_storage_day(now) {
+    repair.add_storage_day(now) catch _ { panic("a day that's due and fits can be added") }
+    repair.ticket.update_wait(now)
+  }
+
+  repair.ticket.estimate_cents - ticket.estimate_cents
+}
+
 fn Ticket.update_wait(edit self, now: Moment) {
   if @status.is_closed { @is_waiting_for_parts = false }
   @next_storage_at = if @accrues_storage() { @next_storage_at else (now + 24h) } else { none }

@@ -106,6 +106,21 @@ test "other work doesn't put off a storage day, and a full ticket still gets it"
   expect repair.ticket.estimate_cents == 1_010 and repair.lines.size == 201
 }
 
+test "the storage that's due stops at a pause, and at the largest estimate" {
+  (price, quantity, time, due) = each(
+    (1_000, 1, 24h - 1ms, 0),
+    (1_000, 1, 24h, 10),
+    (1_000, 1, 24h * 30, 110),
+    (99_999_999, 10_000, 24h * 2_000, 10_000),
+  )
+
+  var repair = quoted_at(0)
+  repair.work(:add_line(part(price, quantity)))
+  repair.answer(:approve, price * quantity)
+  repair.work(:wait_for_parts)
+  expect storage_due_cents(repair.ticket, repair.lines, Moment.epoch() + time) == due
+}
+
 test "changing an address back doesn't restart the work" {
   var repair = started_at(1_000)
   repair.work(:correct_email("bo@example.com", "max"))

@@ -1,10 +1,11 @@
 // What a client is shown of a ticket.
+import error
 import format
 import json { Json }
 import sql { Row }
 import server/db { Tx }
 import ./access { Visible }
-import ./repair { AddressChange, Approval, Line, LineKind, Offer, OfferStatus, Status }
+import ./repair { AddressChange, Approval, Line, LineKind, Offer, OfferStatus, Status, Ticket }
 
 pub data Summary {
   id: Int,
@@ -101,8 +102,7 @@ pub fn find(edit tx: Tx, visible: Visible, id: Int) -> TicketView? {
   }
 
   ticket = try tx.find<TicketRow>(visible.tickets, id)
-  line_rows = tx.all<LineRow>("select * from {visible.lines()} where ticket_id = {id} order by id")
-  lines = Map.of(line_rows, row => (row.id, row.line))
+  lines = find_lines(edit tx, visible, id)
   offers = tx.all<OfferRow>("select * from {visible.offers()} where ticket_id = {id} order by id")
   approvals =
     tx.all<Approval>("select * from {visible.approvals()} where ticket_id = {id} order by number")
@@ -116,7 +116,7 @@ pub fn find(edit tx: Tx, visible: Visible, id: Int) -> TicketView? {
     summary: format.Flat(ticket.summary),
     problem: ticket.problem,
     storage_cents_per_day: ticket.storage_cents_per_day,
-    lines: line_rows.map(row => line_view(row.id, row.line)),
+    lines: lines.map((line_id, line) => line_view(line_id, line)),
     approvals: approvals.map(given => {
       approval_view(given, visible.has_old_addresses or given.email == ticket.summary.email)
     }),
@@ -124,4 +124,15 @@ pub fn find(edit tx: Tx, visible: Visible, id: Int) -> TicketView? {
     address_changes,
     corrections: ticket.corrections,
   }
+}
+
+fn find_lines(edit tx: Tx, visible: Visible, id: Int) -> Map<Int, Line> {
+  rows = tx.all<LineRow>("select * from {visible.lines()} where ticket_id = {id} order by id")
+  Map.of(rows, row => (row.id, row.line))
+}
+
+// The price of any storage days that are due, but aren't on the ticket yet, as after an outage.
+pub fn storage_due_cents(edit tx: Tx, visible: Visible, id: Int) -> Int {
+  ticket = error.found(tx.one<Ticket>("select * from {visible.tickets} where id = {id}"))
+  repair.storage_due_cents(ticket, find_lines(edit tx, visible, id), Clock.now())
 }
