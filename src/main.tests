@@ -581,6 +581,23 @@ test "a ticket keeps its storage price, and a mechanic can waive the days but no
   })
 }
 
+test "the server only starts with a storage price that's digits alone, and in range" {
+  with_server(() => {
+    not_digits: List<Text> = ["2.00", "2.", "2e2", "2.50", "+200", "-1", "-0", "2 00", "2_00", "２"]
+    for price in not_digits + ["100000001", "9".repeat(30), " ", ""] {
+      refused = scenarios.run_command("STORAGE_CENTS_PER_DAY='{price}'")
+      expect refused.stderr.contains("STORAGE_CENTS_PER_DAY")
+      expect refused.stderr.contains("whole cents") and refused.exit_code == 2
+    }
+
+    for price in ["200", "0200", " 200 ", "0", "100000000"] {
+      kill()
+      start(["STORAGE_CENTS_PER_DAY={price}"])
+      expect ticket(take_in("bo")).int_at("storage_cents_per_day") == price.trim().to_int()
+    }
+  })
+}
+
 test "a ticket that's too dear for another storage day doesn't hold up the others" {
   with_server(() => {
     (dear, ann) = (take_in("ann"), confirmed("ann"))
