@@ -9,7 +9,7 @@ import sql { Row }
 // These are far beyond any real repair. They keep a ticket quick to load, and every amount exact in
 // any client's JSON.
 pub const max_lines = 200
-pub const max_price = 100_000_000
+const max_price = 100_000_000
 pub type Total = Int where 0 <= it <= 1_000_000_000_000
 pub type Price = Int where 0 <= it <= max_price
 pub type Quantity = Int where 1 <= it <= 100_000

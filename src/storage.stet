@@ -10,8 +10,12 @@ import ./repair
 pub data Tariff { cents_per_day: repair.Price }
 
 pub fn tariff_from_settings() -> Tariff {
-  cents_per_day = settings.int("STORAGE_CENTS_PER_DAY", 0, repair.max_price)
-    else fail settings.invalid("STORAGE_CENTS_PER_DAY", "is required, and may be 0")
+  // `settings.int` would take 2.00 for 2 cents.
+  cents_per_day = settings.parsed(
+    "STORAGE_CENTS_PER_DAY",
+    text => repair.Price.of(try text.parse_digits(10)),
+    "in whole cents, as digits alone, from 0 to 100000000",
+  ) else fail settings.invalid("STORAGE_CENTS_PER_DAY", "is required, in whole cents, and may be 0")
   Tariff { cents_per_day }
 }
 
