@@ -1586,6 +1586,56 @@ test "after any outage, the total in an offer's mail is the one to accept" (
   })
 }
 
+// ## Blank text
+
+// Each place where a mechanic types words, and where the reply shows them.
+table Field     | shown_at: Str {
+  bike          | "bike"
+  problem       | "problem"
+  added_line    | "lines.1.description"
+  replaced_line | "lines.0.description"
+  reason        | "offers.0.reason"
+  offered_line  | "offers.0.lines.1.description"
+}
+
+// Sends a request that's in order, apart from these words.
+fn type_into(field: Field, id: Int, words: Str) -> Reply {
+  (typed, bell) = (json.quote(words), line("part", 500))
+  described = bell.replace(`"A new chain"`, typed)
+  match field {
+    :bike => mechanic().post("/tickets", new_ticket("ann@example.com", bike: words))
+    :problem =>
+      mechanic().post("/tickets", new_ticket("ann@example.com").replace(`"It skips gears."`, typed))
+    :added_line => mechanic().post("/tickets/{id}/lines", described)
+    :replaced_line =>
+      mechanic().put("/tickets/{id}/lines/{ticket(id).int_at("lines.0.id")}", described)
+    :reason =>
+      mechanic().post("/tickets/{id}/offers", "\{\"reason\": {typed}, \"lines\": [{bell}]}")
+    :offered_line => offer(id, [bell, described])
+  }
+}
+
+fn expect_refused(field: Field, id: Int, words: Str) {
+  before = ticket(id).body
+  expect type_into(field, id, words).status() == 400
+  expect ticket(id).body == before and listed_ids(mechanic()) == [id]
+}
+
+test "blank text is refused, and spaces around words are kept" {
+  with_server(() => {
+    id = quoted("ann", 8_000)
+    expect_refused(:added_line, id, "\t")
+    expect_refused(:replaced_line, id, "\u{a0}")
+    expect_refused(:bike, id, "   ")
+    expect_refused(:problem, id, " \n")
+    expect_refused(:reason, id, " ")
+    expect_refused(:offered_line, id, "  ")
+
+    added = type_into(:added_line, id, " Chain ")
+    expect added.status() == 201 and ticket(id).text_at("lines.1.description") == " Chain "
+  })
+}
+
 // ## The server beside a plain model
 // The model is written from SPEC.md and NOTES.md, and shares no code with the server. It checks
 // what the proofs leave out: that each route asks for its own action, and what's saved and shown.
