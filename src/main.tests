@@ -1636,6 +1636,29 @@ test "blank text is refused, and spaces around words are kept" {
   })
 }
 
+// Unicode's White_Space property, written out so that it doesn't come from the server's library.
+const white_space: Text =
+  "\t\n\u{b}\u{c}\r \u{85}\u{a0}\u{1680}\u{2028}\u{2029}\u{202f}\u{205f}\u{3000}"
+    + "\u{2000}\u{2001}\u{2002}\u{2003}\u{2004}\u{2005}\u{2006}\u{2007}\u{2008}\u{2009}\u{200a}"
+
+// All but the first are hard to see too, but they aren't white space.
+const not_white_space: Text = "x\u{1c}\u{180e}\u{200b}\u{2060}\u{feff}"
+
+test "no field takes white space alone, and each keeps any other text as it was typed" {
+  set_time_limit(2m)
+  with_server(() => {
+    (field, id) = (each(Field.all), quoted("ann", 8_000))
+    for space in white_space.chars { expect_refused(field, id, "{space}") }
+    for words in ["", white_space] { expect_refused(field, id, words) }
+
+    for other in not_white_space.chars {
+      words = "{white_space}{other}{white_space}"
+      taken = type_into(field, quoted("ann", 8_000), words)
+      expect ticket(taken.int_at("id")).text_at(field.shown_at) == words
+    }
+  })
+}
+
 // ## The server beside a plain model
 // The model is written from SPEC.md and NOTES.md, and shares no code with the server. It checks
 // what the proofs leave out: that each route asks for its own action, and what's saved and shown.
