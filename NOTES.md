@@ -35,6 +35,7 @@ None.
 - A customer has up to 20 sessions, and another ends the one that was used least recently.
 - Mail isn't sent for a total that has already been answered or replaced, for an offer that isn't open, or for a ticket that's been canceled or erased. It's retried for at least 30 days, and every 6 hours if the relay rejects it, which only the log shows. It may arrive twice, and names no currency.
 - A ticket has up to 200 labor and parts lines, each of 1 to 100,000 units at 0 to 100,000,000 cents, and its estimate is at most 1,000,000,000,000 cents. There are no discounts. A bike or a line is described in up to 200 characters, and a problem in up to 4,000.
+- A bike, a problem, an offer's reason or a line's description gets 400 if it's only white space, as Unicode defines it. Other text is kept as typed, even if it's only zero-width characters. Blank text that was saved earlier goes on working.
 - Tickets, lines and offers are numbered across the whole shop, so a customer can tell how many others there have been, but nothing about them.
 - A browser can only call this API from the same origin, as through one proxy.
 - No route deletes a ticket. To erase one by hand, delete its approvals, its lines and the ticket in one transaction. Its offers and its record of addresses go with it.

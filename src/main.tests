@@ -2345,6 +2345,38 @@ test "a ticket from before corrections can be given one" {
   })
 }
 
+const before_address_changes = database.Migrations.steps[..37]
+
+// Anne approved this ticket, and it was then corrected to Ann.
+const blank_corrected_ticket: List<Sql> = [
+  """
+    with lines as (insert into ticket_line values (1, 7, 'labor', '  ', 1, 8000)),
+    approvals as (insert into approval values (1, 1, 'anne@example.com', 8000, now())),
+    offers as (insert into offer values (1, 3, '\{"reason": " ", "replaces": [], "lines":
+      [\{"kind": "part", "description": " ", "quantity": 1, "unit_cents": 900}]}', 'open'))
+    insert into ticket (id, email, bike, problem, status, estimate_cents, approved_cents)
+    values (1, 'anne@example.com', ' ', ' ', 'approved', 8000, 8000)
+    """,
+  """
+    update ticket
+    set email = 'ann@example.com', status = 'quoted', approved_cents = null, corrections = 1
+    """,
+]
+
+test "a ticket with blank text and an unrecorded correction goes on working" {
+  with_database(before_address_changes, blank_corrected_ticket, () => {
+    expect address_changes(ticket(1)).is_empty() and approvers(ticket(1)) == ["anne@example.com"]
+    ann = confirmed("ann")
+    expect approvers(ann.get("/tickets/1")) == ["null"]
+    accepted = accept(ann, 1, 3, 8_900)
+    expect accepted.text_at("status") == "approved"
+      and line_totals(accepted).sorted() == [900, 8_000]
+
+    expect address_changes(correct(1, "bo@example.com"))
+      == ["ann@example.com to bo@example.com by max"]
+  })
+}
+
 test "a ticket that was readdressed by hand stops the upgrade, and can still be put right" {
   with_database(first_release, [first_release_rows], autostart: false, () => {
     expect by_hand(["update ticket set email = 'bo@example.com'"]) == "saved"

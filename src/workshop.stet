@@ -36,8 +36,12 @@ fn show_created(mechanic: Mechanic, edit tx: Tx, id: Int) -> Created<TicketView>
   Created(try show(mechanic, edit tx, id))
 }
 
-type Description = Text where 1 <= it.char_count() <= 200
-type Problem = Text where 1 <= it.char_count() <= 4_000
+// Only new text is checked, since a stored ticket may have blanks.
+type Description = Text where 1 <= it.char_count() <= 200, has_words(it), "can't be blank"
+type Problem = Text where 1 <= it.char_count() <= 4_000, has_words(it), "can't be blank"
+
+// `is_blank` would also refuse zero-width characters, which aren't white space to Unicode.
+fn has_words(text: Str) -> Bool { text.chars.any(c => not c.is_space()) }
 
 data NewTicket is Json { email: Text, bike: Description, problem: Problem }
 
