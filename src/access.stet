@@ -125,9 +125,15 @@ pub fn visible_to_mechanic(mechanic: Mechanic) -> Visible {
 }
 
 // This has no caller, so package.stet keeps it to notices.stet.
-pub fn visible_to_notices() -> Visible { everything(Tickets.whole().shared()) }
+pub fn visible_to_notices() -> Visible {
+  claim if succeeds { not result.has_old_addresses }
+
+  everything(Tickets.whole().shared())
+}
 
 pub fn visible_to_owner(owner: auth.Owner) -> Visible {
+  claim if succeeds { not result.has_old_addresses }
+
   Visible { tickets: Tickets.readable(owner), parents: Tickets.as_parents(owner) }
 }
 
