@@ -24,22 +24,19 @@ const mias_token: Str = "another-mechanics-token-for-tests"
 
 fn with_server(scene: fn()) { with_database(database.Migrations.steps, [], scene) }
 
+fn usual_settings() -> List<Text> {
+  [
+    "MECHANIC_TOKENS=max:{mechanic_token},mia:{mias_token}",
+    "SMTP={mail_relay_address("smtp")}",
+    "SHOP_URL=https://shop.example.com/repairs",
+    "STORAGE_CENTS_PER_DAY=400",
+    "MAIL_FROM=shop@example.com",
+  ]
+}
+
 // The server runs any migrations that come after `migrated`.
 fn with_database(migrated: [db.Step], inserts: [Sql], autostart: Bool = true, scene: fn()) {
-  test_db.run(
-    main,
-    migrated,
-    autostart,
-    settings: [
-      "MECHANIC_TOKENS=max:{mechanic_token},mia:{mias_token}",
-      "SMTP={mail_relay_address("smtp")}",
-      "SHOP_URL=https://shop.example.com/repairs",
-      "STORAGE_CENTS_PER_DAY=400",
-      "MAIL_FROM=shop@example.com",
-    ],
-    inserts: inserts,
-    scene,
-  )
+  test_db.run(main, migrated, autostart, settings: usual_settings(), inserts: inserts, scene)
 }
 
 fn with_token(name: Str, token: Str) -> TestClient {
@@ -116,6 +113,16 @@ fn in_progress(cents: Int = 10_000) -> (Int, TestClient) {
   (id, ann)
 }
 
+test "the server doesn't start without the shop's address, or a sender for its mail" {
+  missing = each("SHOP_URL", "MAIL_FROM")
+  others = usual_settings().filter(setting => not setting.starts_with(missing))
+  test_db.run(main, database.Migrations.steps, autostart: false, settings: others, () => {
+    refused = scenarios.run_command("")
+    expect refused.exit_code == 2
+    expect refused.stderr.contains(missing) and refused.stderr.contains("is required")
+  })
+}
+
 // ## Taking in a bike
 
 test "only a mechanic takes in a bike, and only for a real address" {
@@ -188,6 +195,19 @@ test "a code works once, for its own address, within an hour" {
   })
 }
 
+test "an address with no ticket is mailed five codes, and a sixth request looks the same" {
+  with_server(() => {
+    (since, began) = (checkpoint(), Clock.now())
+    for count in [1, 2, 3, 4, 5, 5] {
+      expect anonymous().post("/codes", `{"email":"eve@example.com"}`).status() == 202
+      expect becomes_true(5s, () => codes_since(since, "eve@example.com").size == count)
+    }
+
+    expect Clock.now() < began + 1m
+    expect consistently(20s, () => codes_since(since, "eve@example.com").size == 5)
+  })
+}
+
 test "a session ends when its customer signs out, or after 30 days" {
   with_server(() => {
     (ann, bo) = (confirmed("ann"), confirmed("bo"))
@@ -198,6 +218,32 @@ test "a session ends when its customer signs out, or after 30 days" {
     expect bo.get("/tickets").status() == 200
     move_clock(day * 2)
     expect bo.get("/tickets").status() == 401
+  })
+}
+
+// The ids on each page of a list, following `next` until there's none.
+fn pages(client: TestClient, path: Str) -> List<List<Int>> {
+  var page = client.get(path)
+  var found: List<List<Int>> = [column(page, "items", "id")]
+  while page.contains(`"next"`) {
+    page = client.get("{path}&after={page.text_at("next")}")
+    found.push(column(page, "items", "id"))
+  }
+
+  found
+}
+
+test "tickets are listed a page at a time, newest first" {
+  with_server(() => {
+    (a, b, c) = (quoted("bo", 100), take_in("bo"), quoted("bo", 100))
+    (d, e, bo) = (take_in("bo"), quoted("bo", 100), confirmed("bo"))
+    expect pages(bo, "/tickets?limit=2") == [[e, d], [c, b], [a]]
+    expect pages(bo, "/tickets?limit=2&status=quoted") == [[e, c], [a]]
+
+    expect bo.get("/tickets?limit=100").status() == 200
+    for query in ["limit=0", "limit=101", "status=lost", "after=x"] {
+      expect bo.get("/tickets?{query}").status() == 400
+    }
   })
 }
 
@@ -972,6 +1018,27 @@ test "an offer that no longer fits is refused, and stays open" {
   })
 }
 
+test "a request that's wrong in two ways gets the refusal that comes first" {
+  with_server(() => {
+    (id, ann) = (take_in("ann"), confirmed("ann"))
+    _ = tell(id, "quote")
+    most = last_offer_id(offer(id, [line("part", 100_000_000, quantity: 10_000)]))
+    _ = add_part(id, 1)
+    expect conflict(accept(ann, id, most, 1_000_000_000_000)) == "total_changed"
+
+    // The ticket has no storage line.
+    replacing = offer(id, [line("part", 1)], replaces: [0])
+    expect replacing.status() == 400 and replacing.text_at("code") == "storage_is_automatic"
+    expect mechanic().put("/tickets/{id}/lines/0", line("part", 1)).status() == 404
+    expect mechanic().delete("/tickets/{id}/lines/0").status() == 404
+
+    _ = tell(id, "cancel")
+    expect conflict(mechanic().delete("/tickets/{id}/lines/999")) == "wrong_status"
+    expect conflict(mechanic().post("/tickets/{id}/lines", line("storage", 1))) == "wrong_status"
+    expect withdraw(id, 999).status() == 404
+  })
+}
+
 fn offer_washers(id: Int, count: Size) -> Int {
   last_offer_id(offer(id, List.filled(count, line("part", 0))))
 }
@@ -1586,6 +1653,118 @@ test "after any outage, the total in an offer's mail is the one to accept" (
   })
 }
 
+// ## The words of each mail
+
+// Quotes Ann's service and two tires, and returns her ticket.
+fn quoted_tourer(storage_cents_per_day: Int) -> Int {
+  kill()
+  start(["STORAGE_CENTS_PER_DAY={storage_cents_per_day}"])
+  id = mechanic().post("/tickets", new_ticket("ann@example.com")).int_at("id")
+  _ = mechanic().post("/tickets/{id}/lines", named_line("labor", "Service", 8_000))
+  tires = line("part", 1_500, quantity: 2).replace("A new chain", "Tire")
+  _ = (mechanic().post("/tickets/{id}/lines", tires), tell(id, "quote"))
+  id
+}
+
+fn expect_one_mail(since: scenarios.Checkpoint, subject: Str, text: Str) {
+  _ = after_mail_is_sent()
+  mails = since.outgoing_calls("MAIL")
+  expect mails.size == 1 and mails[0].header("subject") == subject
+  expect mails[0].body.lines().join("\n") == text
+}
+
+test "a quote's mail lists the lines, and gives the price of storage unless it's free" {
+  with_server(() => {
+    (price, storage) = each(
+      (200, " Once you approve, each day of waiting for parts adds 2.00 for storage."),
+      (0, ""),
+    )
+    (since, id) = (checkpoint(), quoted_tourer(price))
+    expect_one_mail(
+      since,
+      "Please approve 110.00 for bike repair {id}",
+      """
+        Our estimate for your bike is 110.00.{storage}
+
+        Ticket {id}: Red tourer
+        - Service: 1 x 80.00 = 80.00
+        - Tire: 2 x 15.00 = 30.00
+
+        We won't do any work until you approve that total. To approve or decline it, confirm this address at
+        https://shop.example.com/repairs
+        """,
+    )
+  })
+}
+
+test "a pause's mail gives the last approval, and lists the storage days first" {
+  with_server(() => {
+    (id, ann) = (quoted_tourer(200), confirmed("ann"))
+    since = after_mail_is_sent()
+    _ = (answer(ann, id, "approve", 11_000), tell(id, "wait-for-parts"))
+    pass(day * 6)
+    expect_one_mail(
+      since,
+      "Please approve 122.00 for bike repair {id}",
+      """
+        Work on your bike is paused. You last approved 110.00, and the estimate is now 122.00. Once you approve, each day of waiting for parts adds 2.00 for storage.
+
+        Ticket {id}: Red tourer
+        - Storage days: 6 x 2.00 = 12.00
+        - Service: 1 x 80.00 = 80.00
+        - Tire: 2 x 15.00 = 30.00
+
+        We won't do any work until you approve that total. To approve or decline it, confirm this address at
+        https://shop.example.com/repairs
+        """,
+    )
+  })
+}
+
+test "an offer's mail gives what it replaces, the total if accepted and the last approval" {
+  with_server(() => {
+    (id, ann) = (quoted_tourer(200), confirmed("ann"))
+    approved = answer(ann, id, "approve", 11_000)
+    waiting = tell(id, "wait-for-parts")
+    pass(day * 6)
+    since = after_mail_is_sent()
+    plain = line("part", 1_200, quantity: 2).replace("A new chain", "Plain tire")
+    made = mechanic().post(
+      "/tickets/{id}/offers",
+      "\{\"reason\": \"In stock now\", \"lines\": [{plain}], \"replaces\": [{waiting.int_at("lines.1.id")}]}",
+    )
+
+    expect_one_mail(
+      since,
+      "An offer for bike repair {id}",
+      """
+        Ticket {id}: Red tourer
+        We have an offer for you: In stock now
+
+        We would add:
+        - Plain tire: 2 x 12.00 = 24.00
+        In place of:
+        - Tire: 2 x 15.00 = 30.00
+
+        It costs 6.00 less. Accepting it approves the whole new total for the repair. Saying no doesn't cancel the repair.
+
+        The total if accepted is 116.00 for now, and may still move. You last approved 110.00.
+
+        To see that total, and accept or reject the offer, confirm this address at
+        https://shop.example.com/repairs
+        """,
+    )
+
+    // That count is only for the mail jobs.
+    for reply in [approved, waiting, made] { expect not reply.contains("corrections") }
+    for client in [ann, mechanic()] {
+      for path in ["/tickets", "/tickets/{id}"] {
+        expect not client.get(path).contains("corrections")
+      }
+    }
+  })
+}
+
 // ## Blank text
 
 // Each place where a mechanic types words, and where the reply shows them.
@@ -1633,6 +1812,16 @@ test "blank text is refused, and spaces around words are kept" {
 
     added = type_into(:added_line, id, " Chain ")
     expect added.status() == 201 and ticket(id).text_at("lines.1.description") == " Chain "
+  })
+}
+
+test "the longest text is counted in characters" {
+  with_server(() => {
+    id = take_in("ann")
+    for (field, most) in [(Field.bike, 200), (:added_line, 200), (:problem, 4_000)] {
+      expect type_into(field, id, "é".repeat(most)).status() == 201
+      expect type_into(field, id, "é".repeat(most + 1)).status() == 400
+    }
   })
 }
 
