@@ -126,7 +126,7 @@ claim before owned.Whole.for_staff(_, _) inside http.run_route {
 }
 
 // Only a mechanic's request is shown the addresses that a ticket once had.
-claim before views.find(_, visible, _) inside http.run_route, notices.send, notices.send_offer {
+claim before views.find(_, visible, _) inside http.run_route {
   not visible.has_old_addresses
     or http.Call<access.Mechanic>.verified returned _
     or any http.Call<access.CustomerOrMechanic>.verified returned user { user.staff is not none }

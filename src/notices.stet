@@ -2,13 +2,16 @@
 import error
 import json { Json }
 import smtp
+import sql { Row }
 import server/db { Tx }
 import server/jobs
 import server/jobs_sql
 import server/mail
 import ./access
 import ./outbox { Outbox }
-import ./views { LineView, OfferView, TicketView }
+import ./repair { Ticket }
+import ./rows
+import ./wording { Facts, Letter }
 
 // `corrections` is the ticket's count when the job was queued. A correction queues all of the mail
 // afresh, so an earlier job has nothing to do. It doesn't remove those, since that would conflict
@@ -49,30 +52,30 @@ pub fn deliver(mailer: Outbox, shop_url: Str) {
 
 fn send(mailer: Outbox, shop_url: Str, job: jobs.Job<Notice>) {
   // Only this job's ticket is mailed, to its own address, and only if it awaited this job's total.
-  claim before wording(view, _) {
-    any views.find(_, _, id) returned some(found) {
+  claim before wording.of_total(facts, _) {
+    any find(_, id) returned some(found) {
       id == job.value.ticket_id
-        and identical(found, view)
-        and view.summary.value.status is :quoted | :paused
-        and view.summary.value.estimate_cents == job.value.total_cents
+        and identical(found, facts)
+        and facts.ticket.status is :quoted | :paused
+        and facts.ticket.estimate_cents == job.value.total_cents
     }
   }
 
   claim before Outbox.send_if(_, to, _, text, _, _) {
-    any wording(view, _) returned written {
-      written == text and smtp.Address.parse(view.summary.value.email) == to
+    any wording.of_total(facts, _) returned written {
+      written.text == text and smtp.Address.parse(facts.ticket.email) == to
     }
   }
 
   // The job only succeeds if the relay has taken the mail, or the ticket has moved on, been
   // corrected or gone.
   claim if succeeds {
-    mail.try_send_smtp_if returned :done(_) or any views.find(_, _, id) returned found {
+    mail.try_send_smtp_if returned :done(_) or any find(_, id) returned found {
       id == job.value.ticket_id
-        and not (found is some(view)
-          and view.corrections == job.value.corrections
-          and view.summary.value.status is :quoted | :paused
-          and view.summary.value.estimate_cents == job.value.total_cents)
+        and not (found is some(facts)
+          and facts.ticket.corrections == job.value.corrections
+          and facts.ticket.status is :quoted | :paused
+          and facts.ticket.estimate_cents == job.value.total_cents)
     }
   }
 
@@ -80,33 +83,28 @@ fn send(mailer: Outbox, shop_url: Str, job: jobs.Job<Notice>) {
   claim never uses mail.try_send_smtp
 
   // It isn't tried again if there's nothing to mail.
-  claim if fails {
-    not db.snapshot<TicketView?> returned _ or Outbox.send_if called
-  }
+  claim if fails { not db.snapshot<Facts?> returned _ or Outbox.send_if called }
 
-  view = find_unanswered(job.value) else return
-  ticket = view.summary.value
-  subject = "Please approve {money(ticket.estimate_cents)} for bike repair {ticket.id}"
-  text = wording(view, shop_url)
+  facts = find_unanswered(job.value) else return
+  Letter { subject, text } = wording.of_total(facts, shop_url)
 
   // If this withdraws the mail, the job's next try looks at the ticket afresh.
-  verdict = mailer.send_if(recipient(view), subject, text, job.idempotency_key, () => {
+  verdict = mailer.send_if(recipient(facts), subject, text, job.idempotency_key, () => {
     // At the last moment, the ticket still has the address that this mail is going to.
     claim if succeeds and result {
-      any views.find(_, _, id) returned some(found) {
-        id == job.value.ticket_id and found.summary.value.email == ticket.email
+      any find(_, id) returned some(found) {
+        id == job.value.ticket_id and found.ticket.email == facts.ticket.email
       }
     }
 
-    find_unanswered(job.value) is some(latest) and latest.summary.value.email == ticket.email
+    find_unanswered(job.value) is some(latest) and latest.ticket.email == facts.ticket.email
   })
 
-  retry_unless_sent(verdict, ticket.id, job.added_at)
+  retry_unless_sent(verdict, job.value.ticket_id, job.added_at)
 }
 
-fn recipient(view: TicketView) -> smtp.Address {
-  smtp.Address.parse(view.summary.value.email)
-    else panic("an address is checked before it's stored")
+fn recipient(facts: Facts) -> smtp.Address {
+  smtp.Address.parse(facts.ticket.email) else panic("an address is checked before it's stored")
 }
 
 fn retry_unless_sent(verdict: error.Verdict<Text>, ticket_id: Int, queued_at: Moment) {
@@ -120,38 +118,27 @@ fn retry_unless_sent(verdict: error.Verdict<Text>, ticket_id: Int, queued_at: Mo
 }
 
 // It's none if the ticket has been settled or erased, or if a later job has a new total or address.
-fn find_unanswered(notice: Notice) -> TicketView? {
-  view = try db.snapshot(tx => views.find(edit tx, access.visible_to_notices(), notice.ticket_id))
-  ticket = view.summary.value
+fn find_unanswered(notice: Notice) -> Facts? {
+  facts = try db.snapshot(tx => find(edit tx, notice.ticket_id))
+  ticket = facts.ticket
   if not ticket.status.awaits_answer or ticket.estimate_cents != notice.total_cents { return none }
-  if view.corrections != notice.corrections { return none }
-  view
+  if facts.ticket.corrections != notice.corrections { return none }
+  facts
 }
 
-fn wording(view: TicketView, shop_url: Str) -> Text {
-  ticket = view.summary.value
-  total = money(ticket.estimate_cents)
-  opening = if ticket.approved_cents is some(approved) {
-    "Work on your bike is paused. You last approved {money(approved)}, and the estimate is now {total}."
-  } else {
-    "Our estimate for your bike is {total}."
-  }
+data TicketRow is Row { id: Int, bike: Text, ticket: Ticket }
 
-  storage = if view.storage_cents_per_day > 0 {
-    " Once you approve, each day of waiting for parts adds {money(view.storage_cents_per_day)} for storage."
-  } else {
-    ""
-  }
+// It's none if the ticket has been erased.
+fn find(edit tx: Tx, id: Int) -> Facts? {
+  // These hold the addresses that the ticket once had.
+  claim never uses access.Visible.approvals
+  claim never uses access.Visible.address_changes
 
-  """
-    {opening}{storage}
-
-    Ticket {ticket.id}: {ticket.bike}
-    {listed(view.lines)}
-
-    We won't do any work until you approve that total. To approve or decline it, confirm this address at
-    {shop_url}
-    """
+  visible = access.visible_to_notices()
+  row = try tx.find<TicketRow>(visible.tickets, id)
+  lines = rows.lines(edit tx, visible, id)
+  offers = rows.offers(edit tx, visible, id)
+  Facts { id, bike: row.bike, ticket: row.ticket, lines, offers }
 }
 
 // ## Offers
@@ -183,116 +170,55 @@ pub fn deliver_offers(mailer: Outbox, shop_url: Str) {
 
 fn send_offer(mailer: Outbox, shop_url: Str, job: jobs.Job<OfferNotice>) {
   // Only this job's offer is mailed, to its ticket's own address, and only if it was open.
-  claim before offer_wording(view, offer, _, _) {
-    any views.find(_, _, id) returned some(found) {
+  claim before wording.of_offer(facts, terms, _, _) {
+    any find(_, id) returned some(found) {
       id == job.value.ticket_id
-        and identical(found, view)
-        and view.offers.any(made => identical(made, offer))
-        and offer.id == job.value.offer_id
+        and identical(found, facts)
+        and facts.offers.get(job.value.offer_id) is some(offer)
+        and identical(offer.terms.value, terms)
         and offer.status is :open
     }
   }
 
   claim before Outbox.send_if(_, to, _, text, _, _) {
-    any offer_wording(view, _, _, _) returned written {
-      written == text and smtp.Address.parse(view.summary.value.email) == to
+    any wording.of_offer(facts, _, _, _) returned written {
+      written.text == text and smtp.Address.parse(facts.ticket.email) == to
     }
   }
 
   // The job only succeeds if the relay has taken the mail, the offer has ended or is gone, or its
   // ticket has been corrected.
   claim if succeeds {
-    mail.try_send_smtp_if returned :done(_) or any views.find(_, _, id) returned found {
+    mail.try_send_smtp_if returned :done(_) or any find(_, id) returned found {
       id == job.value.ticket_id
-        and not (found is some(view)
-          and view.corrections == job.value.corrections
-          and view.offers.any(made => made.id == job.value.offer_id and made.status is :open))
+        and not (found is some(facts)
+          and facts.ticket.corrections == job.value.corrections
+          and facts.offers.get(job.value.offer_id)?.status is :open)
     }
   }
 
   claim never uses mail.try_send_smtp
 
-  (view, offer, storage_due) = find_open(job.value) else return
-  subject = "An offer for bike repair {job.value.ticket_id}"
-  text = offer_wording(view, offer, storage_due, shop_url)
-  verdict = mailer.send_if(recipient(view), subject, text, job.idempotency_key, () => {
+  facts = find_open(job.value) else return
+  terms = facts.offers[job.value.offer_id].terms.value
+  Letter { subject, text } = wording.of_offer(facts, terms, Clock.now(), shop_url)
+  verdict = mailer.send_if(recipient(facts), subject, text, job.idempotency_key, () => {
     claim if succeeds and result {
-      any views.find(_, _, id) returned some(found) {
-        id == job.value.ticket_id and found.summary.value.email == view.summary.value.email
+      any find(_, id) returned some(found) {
+        id == job.value.ticket_id and found.ticket.email == facts.ticket.email
       }
     }
 
-    find_open(job.value) is some((latest, _, _))
-      and latest.summary.value.email == view.summary.value.email
+    find_open(job.value) is some(latest) and latest.ticket.email == facts.ticket.email
   })
 
   retry_unless_sent(verdict, job.value.ticket_id, job.added_at)
 }
 
-// Also returns the price of the storage days that are due. It's none if the offer has ended, its
-// ticket has been erased, or a later job has a new address.
-fn find_open(notice: OfferNotice) -> (TicketView, OfferView, Int)? {
-  (view, storage_due) = try db.snapshot(tx => {
-    visible = access.visible_to_notices()
-    found = try views.find(edit tx, visible, notice.ticket_id)
-    some((found, views.storage_due_cents(edit tx, visible, notice.ticket_id)))
-  })
-
-  if view.corrections != notice.corrections { return none }
-  offer = try view.offers.first_where(made => made.id == notice.offer_id and made.status is :open)
-  (view, offer, storage_due)
+// It's none if the offer has ended, its ticket has been erased, or a later job has a new address.
+fn find_open(notice: OfferNotice) -> Facts? {
+  facts = try db.snapshot(tx => find(edit tx, notice.ticket_id))
+  if facts.offers.get(notice.offer_id)?.status is not :open { return none }
+  if facts.ticket.corrections != notice.corrections { return none }
+  facts
 }
-
-fn offer_wording(view: TicketView, offer: OfferView, storage_due: Int, shop_url: Str) -> Text {
-  ticket = view.summary.value
-  total_cents = offer.total_if_accepted_cents else panic("an open offer has a total")
-  replaced = view.lines.filter(line => line.id is some(id) and offer.replaces.has(id))
-  instead = if replaced.is_empty() { "" } else { "\nIn place of:\n{listed(replaced)}" }
-  last_approval = if ticket.approved_cents is some(approved) {
-    " You last approved {money(approved)}."
-  } else {
-    ""
-  }
-
-  // Accepting would first add the storage days that are due, and approve them too.
-  to_approve = money(total_cents + storage_due)
-
-  """
-    Ticket {ticket.id}: {ticket.bike}
-    We have an offer for you: {offer.reason}
-
-    We would add:
-    {listed(offer.lines)}{instead}
-
-    It costs {difference(total_cents - ticket.estimate_cents)}. Accepting it approves the whole new total for the repair. Saying no doesn't cancel the repair.
-
-    The total if accepted is {to_approve} for now, and may still move.{last_approval}
-
-    To see that total, and accept or reject the offer, confirm this address at
-    {shop_url}
-    """
-}
-
-// ## Amounts
-
-fn listed(lines: [LineView]) -> Text {
-  lines
-    .map(line => {
-      "- {line.description}: {line.quantity} x {money(line.unit_cents)} = {money(line.total_cents)}"
-    })
-    .join("\n")
-}
-
-fn difference(cents: Int) -> Text {
-  if cents == 0 { return "the same" }
-  if cents > 0 { "{money(cents)} more" } else { "{money(-cents)} less" }
-}
-
-expect difference(9_000) == "90.00 more"
-expect difference(-5) == "0.05 less"
-expect difference(0) == "the same"
-
-fn money(cents: Int) -> Text { "{(cents / 100).with_commas()}.{(cents % 100).zero_pad(2)}" }
-
-expect money(0) == "0.00"
-expect money(123_405) == "1,234.05"

@@ -47,7 +47,10 @@ pub data Ticket {
   is_waiting_for_parts: Bool = false,
   storage_cents_per_day: Price = 0,
   next_storage_at: Moment? = none,
-  corrections: Int = 0,  // how many times its address has changed
+
+  // A waiting mail holds this count, and is out of date once it has moved. The size of
+  // `address_changes` wouldn't do, since the earliest corrections were counted but have no entry.
+  corrections: Int = 0,
 }
 
 pub Ticket is Row
@@ -55,6 +58,7 @@ pub Ticket is Row
 pub data Approval { email: Text, total_cents: Total, approved_at: Moment }
 pub Approval is Json, Row
 
+// The record of a correction, which is for mechanics to read.
 pub data AddressChange { from_email: Text, to_email: Text, mechanic: Text, changed_at: Moment }
 pub AddressChange is Json, Row
 

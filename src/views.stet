@@ -1,11 +1,11 @@
 // What a client is shown of a ticket.
-import error
 import format
 import json { Json }
 import sql { Row }
 import server/db { Tx }
 import ./access { Visible }
-import ./repair { AddressChange, Approval, Line, LineKind, Offer, OfferStatus, Status, Ticket }
+import ./repair { AddressChange, Approval, Line, LineKind, Offer, OfferStatus, Status }
+import ./rows
 
 pub data Summary {
   id: Int,
@@ -77,20 +77,11 @@ pub data TicketView {
   approvals: List<ApprovalView>,
   offers: List<OfferView>,
   address_changes: List<AddressChange>?,  // for mechanics
-  corrections: Int = 0,                   // for the mail jobs
 }
 
-pub TicketView is Json { skip corrections }
+pub TicketView is Json
 
-data TicketRow is Row {
-  summary: Summary,
-  problem: Text,
-  storage_cents_per_day: Int,
-  corrections: Int,
-}
-
-data LineRow is Row { id: Int, line: Line }
-data OfferRow is Row { id: Int, offer: Offer }
+data TicketRow is Row { summary: Summary, problem: Text, storage_cents_per_day: Int }
 
 pub fn find(edit tx: Tx, visible: Visible, id: Int) -> TicketView? {
   // Unless it's for someone who may see old addresses, the only one in it is the ticket's own.
@@ -102,12 +93,12 @@ pub fn find(edit tx: Tx, visible: Visible, id: Int) -> TicketView? {
   }
 
   ticket = try tx.find<TicketRow>(visible.tickets, id)
-  lines = find_lines(edit tx, visible, id)
-  offers = tx.all<OfferRow>("select * from {visible.offers()} where ticket_id = {id} order by id")
+  lines = rows.lines(edit tx, visible, id)
+  offers = rows.offers(edit tx, visible, id)
   approvals =
     tx.all<Approval>("select * from {visible.approvals()} where ticket_id = {id} order by number")
-  address_changes = if visible.address_changes() is some(rows) {
-    tx.all<AddressChange>("select * from {rows} where ticket_id = {id} order by id")
+  address_changes = if visible.address_changes() is some(entries) {
+    tx.all<AddressChange>("select * from {entries} where ticket_id = {id} order by id")
   } else {
     none
   }
@@ -120,19 +111,7 @@ pub fn find(edit tx: Tx, visible: Visible, id: Int) -> TicketView? {
     approvals: approvals.map(given => {
       approval_view(given, visible.has_old_addresses or given.email == ticket.summary.email)
     }),
-    offers: offers.map(row => offer_view(row.id, row.offer, lines)),
+    offers: offers.map((offer_id, offer) => offer_view(offer_id, offer, lines)),
     address_changes,
-    corrections: ticket.corrections,
   }
-}
-
-fn find_lines(edit tx: Tx, visible: Visible, id: Int) -> Map<Int, Line> {
-  rows = tx.all<LineRow>("select * from {visible.lines()} where ticket_id = {id} order by id")
-  Map.of(rows, row => (row.id, row.line))
-}
-
-// The price of any storage days that are due, but aren't on the ticket yet, as after an outage.
-pub fn storage_due_cents(edit tx: Tx, visible: Visible, id: Int) -> Int {
-  ticket = error.found(tx.one<Ticket>("select * from {visible.tickets} where id = {id}"))
-  repair.storage_due_cents(ticket, find_lines(edit tx, visible, id), Clock.now())
 }
