@@ -6,8 +6,10 @@ import server/db { Tx }
 import server/db_group
 import server/http
 import ./access { Customer, Mechanic }
-import ./notices
-import ./repair { Action, Answer, Choice, Decision, Mailing, OfferAnswer, Refusal, Repair, Work }
+import ./notices { Notice }
+import ./repair {
+  Action, Answer, Choice, Decision, Mailing, OfferAnswer, Refusal, Repair, Topic, Work,
+}
 
 fn tables(edit stored: Repair, edit group: db_group.Tables) {
   group.required_row("ticket (id)", edit stored.ticket)
@@ -73,8 +75,8 @@ fn apply_after_storage(edit tx: Tx, id: Int, action: Action) {
 }
 
 spec fn has_queued_offer(id: Int, offer_id: Int, corrections: Int) -> Bool {
-  any notices.queue_offer(_, ticket_id, queued_id, count) returned _ {
-    ticket_id == id and queued_id == offer_id and count == corrections
+  any notices.queue(_, notice) returned _ {
+    notice == Notice { ticket_id: id, topic: :offer(offer_id), corrections }
   }
 }
 
@@ -90,10 +92,10 @@ fn apply(edit tx: Tx, id: Int, action: Action) {
   // If the change calls for mail, that's queued with it, for this ticket and its saved total.
   claim if succeeds {
     after db_group.update<Repair, Mailing> returned (mailing, saved) {
-      not mailing.of_total or any notices.queue(_, ticket_id, total_cents, count) returned _ {
-        ticket_id == id
-          and total_cents == saved.ticket.estimate_cents
-          and count == saved.ticket.corrections
+      not mailing.of_total or any notices.queue(_, notice) returned _ {
+        notice.ticket_id == id
+          and notice.topic == :total(saved.ticket.estimate_cents)
+          and notice.corrections == saved.ticket.corrections
       }
     }
   }
@@ -101,8 +103,10 @@ fn apply(edit tx: Tx, id: Int, action: Action) {
   // So is the mail for a new offer.
   claim if succeeds and action is :work(:make_offer(_)) {
     after db_group.update<Repair, Mailing> returned (_, saved) {
-      any notices.queue_offer(_, ticket_id, _, count) returned _ {
-        ticket_id == id and count == saved.ticket.corrections
+      any notices.queue(_, notice) returned _ {
+        notice.ticket_id == id
+          and notice.topic is :offer(_)
+          and notice.corrections == saved.ticket.corrections
       }
     }
   }
@@ -154,16 +158,20 @@ fn apply(edit tx: Tx, id: Int, action: Action) {
         _rest.has(done_id) or done.status is not :open or has_queued_offer(id, done_id, corrections)
       }
 
-      if offer.status is :open { notices.queue_offer(edit tx, id, offer_id, corrections) }
+      if offer.status is :open {
+        notices.queue(edit tx, Notice { ticket_id: id, topic: :offer(offer_id), corrections })
+      }
     }
   }
 
   if mailing.of_total {
-    notices.queue(edit tx, id, saved.ticket.estimate_cents, corrections)
+    topic = Topic.total(saved.ticket.estimate_cents)
+    notices.queue(edit tx, Notice { ticket_id: id, topic, corrections })
   }
 
   if action is :work(:make_offer(_)) {
-    notices.queue_offer(edit tx, id, maps.last_key(saved.offers), corrections)
+    topic = Topic.offer(maps.last_key(saved.offers))
+    notices.queue(edit tx, Notice { ticket_id: id, topic, corrections })
   }
 }
 

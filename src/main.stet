@@ -132,7 +132,7 @@ claim before views.find(_, visible, _) inside http.run_route {
     or any http.Call<access.CustomerOrMechanic>.verified returned user { user.staff is not none }
 }
 
-claim never uses owned.Whole.shared except [notices.deliver, notices.deliver_offers]
+claim never uses owned.Whole.shared except [notices.deliver]
 claim never uses db.unchecked except [changes.apply]
 
 // ## The server
@@ -145,8 +145,7 @@ fn add_routes(edit router: http.Router<Text>, mailer: Outbox, shop_url: Str) {
   workshop.add_routes(edit router)
   answers.add_routes(edit router)
   router.background(() => confirming.mail_codes(mailer))
-  router.background(() => notices.deliver(mailer, shop_url))
-  router.background(() => notices.deliver_offers(mailer, shop_url))
+  notices.add_jobs(edit router, mailer, shop_url)
   router.background(storage.run)
   router.health("/healthz", () => true)
 }

@@ -1,81 +1,133 @@
-// Mail that asks a customer to approve or decline a total, or to answer an offer.
+// The job that mails a customer about a total or an offer that awaits their answer.
 import error
 import json { Json }
 import smtp
 import sql { Row }
 import server/db { Tx }
+import server/http
 import server/jobs
 import server/jobs_sql
 import server/mail
 import ./access
 import ./outbox { Outbox }
-import ./repair { Ticket }
+import ./repair { Ticket, Topic }
 import ./rows
-import ./wording { Facts, Letter }
+import ./wording { Facts }
 
-// `corrections` is the ticket's count when the job was queued. A correction queues all of the mail
-// afresh, so an earlier job has nothing to do. It doesn't remove those, since that would conflict
-// with each try.
-data Notice { ticket_id: Int, total_cents: Int, corrections: Int = 0 }
-Notice is Json { is_saved = true }
+// `corrections` is the ticket's count when the notice was queued. A correction queues all of the
+// mail afresh, so an earlier notice has nothing to do. It doesn't remove those, since that would
+// conflict with each try.
+pub data Notice { ticket_id: Int, topic: Topic, corrections: Int }
+
+// ## The queues
+// Offers have a queue of their own, so that they never hold up the mail for their ticket's pause.
+// Jobs outlast an upgrade, so each queue has to keep its name and the form of its jobs.
+
+trait Queued { notice(self) -> Notice }
+
+data TotalNotice { ticket_id: Int, total_cents: Int, corrections: Int = 0 }
+TotalNotice is Json { is_saved = true }
+
+TotalNotice is Queued {
+  fn notice(self) -> Notice {
+    claim result.ticket_id == @ticket_id and result.corrections == @corrections
+    claim result.topic == :total(@total_cents)
+
+    Notice { ticket_id: @ticket_id, topic: :total(@total_cents), corrections: @corrections }
+  }
+}
+
+data OfferNotice { ticket_id: Int, offer_id: Int, corrections: Int = 0 }
+OfferNotice is Json { is_saved = true }
+
+OfferNotice is Queued {
+  fn notice(self) -> Notice {
+    claim result.ticket_id == @ticket_id and result.corrections == @corrections
+    claim result.topic == :offer(@offer_id)
+
+    Notice { ticket_id: @ticket_id, topic: :offer(@offer_id), corrections: @corrections }
+  }
+}
 
 // A job that an older build queued is for a ticket that was never corrected.
-expect json.decode<Notice>(`{"ticket_id":1,"total_cents":5}`).corrections == 0
+expect json.decode<TotalNotice>(`{"ticket_id":1,"total_cents":5}`).corrections == 0
 expect json.decode<OfferNotice>(`{"ticket_id":1,"offer_id":5}`).corrections == 0
 
-// Each job's owner is its ticket's id.
-data Notices {}
+data TotalQueue {}
 
-Notices is jobs_sql.Queue<Text> {
+TotalQueue is jobs_sql.Queue<Text> {
   name = "notices"
-  Value = Notice
+  Value = TotalNotice
+}
+
+data OfferQueue {}
+
+OfferQueue is jobs_sql.Queue<Text> {
+  name = "offer_notices"
+  Value = OfferNotice
 }
 
 // The job is saved with the change that calls for it, so neither is kept without the other.
-pub fn queue(edit tx: Tx, ticket_id: Int, total_cents: Int, corrections: Int) {
+pub fn queue(edit tx: Tx, notice: Notice) {
   claim if succeeds { jobs_sql.Queue.add returned _ }
 
-  Notices {}.add(edit tx, "{ticket_id}", Notice { ticket_id, total_cents, corrections })
+  Notice { ticket_id, topic, corrections } = notice
+  owner = "{ticket_id}"
+  match topic {
+    :total(total_cents) =>
+      TotalQueue {}.add(edit tx, owner, TotalNotice { ticket_id, total_cents, corrections })
+    :offer(offer_id) =>
+      OfferQueue {}.add(edit tx, owner, OfferNotice { ticket_id, offer_id, corrections })
+  }
 }
 
 // A ticket can wait a long time for its customer, so a late mail is still of use.
 const keep_trying_for = 720h
 const options = jobs.Options { give_up: :after(keep_trying_for), max_concurrent_per_owner: 1 }
 
-pub fn deliver(mailer: Outbox, shop_url: Str) {
-  Notices {}.run_calls(
-    :one_peer,
-    (_: Text, job: jobs.Job<Notice>) => send(mailer, shop_url, job),
-    options,
-  )
+pub fn add_jobs(edit router: http.Router<Text>, mailer: Outbox, shop_url: Str) {
+  from mailer, shop_url
+
+  router.background(() => deliver(TotalQueue {}, mailer, shop_url))
+  router.background(() => deliver(OfferQueue {}, mailer, shop_url))
 }
 
-fn send(mailer: Outbox, shop_url: Str, job: jobs.Job<Notice>) {
-  // Only this job's ticket is mailed, to its own address, and only if it awaited this job's total.
-  claim before wording.of_total(facts, _) {
-    any find(_, id) returned some(found) {
-      id == job.value.ticket_id
-        and identical(found, facts)
-        and facts.ticket.status is :quoted | :paused
-        and facts.ticket.estimate_cents == job.value.total_cents
+// Runs one queue's jobs until the server stops.
+fn deliver<Q: jobs_sql.Queue<Text> of Queued>(waiting: Q, mailer: Outbox, shop_url: Str) {
+  waiting.run_calls(:one_peer, (_: Text, job: jobs.Job<Q.Value>) => {
+    try_to_send(mailer, shop_url, job.value.notice(), job.idempotency_key, job.added_at)
+  }, options)
+}
+
+// ## One try at a mail
+
+spec fn Notice.awaits_answer(self, facts: Facts) -> Bool {
+  facts.ticket.corrections == @corrections and match @topic {
+    :total(cents) =>
+      facts.ticket.status is :quoted | :paused and facts.ticket.estimate_cents == cents
+    :offer(id) => facts.offers.get(id) is some(offer) and offer.status is :open
+  }
+}
+
+fn try_to_send(mailer: Outbox, shop_url: Str, notice: Notice, key: Str, queued_at: Moment) {
+  // Only this notice's total or offer is mailed, and only if it awaited an answer.
+  claim before wording.write(facts, topic, _, _) {
+    topic == notice.topic and any find(_, id) returned some(found) {
+      id == notice.ticket_id and identical(found, facts) and notice.awaits_answer(facts)
     }
   }
 
+  // It goes to the ticket's own address.
   claim before Outbox.send_if(_, to, _, text, _, _) {
-    any wording.of_total(facts, _) returned written {
-      written.text == text and smtp.Address.parse(facts.ticket.email) == to
+    any wording.write(facts, _, _, _) returned letter {
+      letter.text == text and smtp.Address.parse(facts.ticket.email) == to
     }
   }
 
-  // The job only succeeds if the relay has taken the mail, or the ticket has moved on, been
-  // corrected or gone.
+  // The job only succeeds if the relay has taken the mail, or it's no longer needed.
   claim if succeeds {
     mail.try_send_smtp_if returned :done(_) or any find(_, id) returned found {
-      id == job.value.ticket_id
-        and not (found is some(facts)
-          and facts.ticket.corrections == job.value.corrections
-          and facts.ticket.status is :quoted | :paused
-          and facts.ticket.estimate_cents == job.value.total_cents)
+      id == notice.ticket_id and not (found is some(facts) and notice.awaits_answer(facts))
     }
   }
 
@@ -85,26 +137,24 @@ fn send(mailer: Outbox, shop_url: Str, job: jobs.Job<Notice>) {
   // It isn't tried again if there's nothing to mail.
   claim if fails { not db.snapshot<Facts?> returned _ or Outbox.send_if called }
 
-  facts = find_unanswered(job.value) else return
-  Letter { subject, text } = wording.of_total(facts, shop_url)
+  facts = find_unanswered(notice) else return
+  email = facts.ticket.email
+  to = smtp.Address.parse(email) else panic("an address is checked before it's stored")
+  letter = wording.write(facts, notice.topic, Clock.now(), shop_url)
 
   // If this withdraws the mail, the job's next try looks at the ticket afresh.
-  verdict = mailer.send_if(recipient(facts), subject, text, job.idempotency_key, () => {
+  verdict = mailer.send_if(to, letter.subject, letter.text, key, () => {
     // At the last moment, the ticket still has the address that this mail is going to.
     claim if succeeds and result {
       any find(_, id) returned some(found) {
-        id == job.value.ticket_id and found.ticket.email == facts.ticket.email
+        id == notice.ticket_id and found.ticket.email == email
       }
     }
 
-    find_unanswered(job.value) is some(latest) and latest.ticket.email == facts.ticket.email
+    find_unanswered(notice) is some(latest) and latest.ticket.email == email
   })
 
-  retry_unless_sent(verdict, job.value.ticket_id, job.added_at)
-}
-
-fn recipient(facts: Facts) -> smtp.Address {
-  smtp.Address.parse(facts.ticket.email) else panic("an address is checked before it's stored")
+  retry_unless_sent(verdict, notice.ticket_id, queued_at)
 }
 
 fn retry_unless_sent(verdict: error.Verdict<Text>, ticket_id: Int, queued_at: Moment) {
@@ -117,18 +167,21 @@ fn retry_unless_sent(verdict: error.Verdict<Text>, ticket_id: Int, queued_at: Mo
   jobs.require_sent(verdict)
 }
 
-// It's none if the ticket has been settled or erased, or if a later job has a new total or address.
+// It's none if the total or the offer has been settled, if the ticket has been erased, or if a
+// later notice has a new total or address.
 fn find_unanswered(notice: Notice) -> Facts? {
   facts = try db.snapshot(tx => find(edit tx, notice.ticket_id))
   ticket = facts.ticket
-  if not ticket.status.awaits_answer or ticket.estimate_cents != notice.total_cents { return none }
-  if facts.ticket.corrections != notice.corrections { return none }
-  facts
+  is_unanswered = match notice.topic {
+    :total(cents) => ticket.status.awaits_answer and ticket.estimate_cents == cents
+    :offer(id) => facts.offers.get(id)?.status is :open
+  }
+
+  if is_unanswered and ticket.corrections == notice.corrections { facts } else { none }
 }
 
 data TicketRow is Row { id: Int, bike: Text, ticket: Ticket }
 
-// It's none if the ticket has been erased.
 fn find(edit tx: Tx, id: Int) -> Facts? {
   // These hold the addresses that the ticket once had.
   claim never uses access.Visible.approvals
@@ -139,86 +192,4 @@ fn find(edit tx: Tx, id: Int) -> Facts? {
   lines = rows.lines(edit tx, visible, id)
   offers = rows.offers(edit tx, visible, id)
   Facts { id, bike: row.bike, ticket: row.ticket, lines, offers }
-}
-
-// ## Offers
-
-data OfferNotice { ticket_id: Int, offer_id: Int, corrections: Int = 0 }
-OfferNotice is Json { is_saved = true }
-
-// These have a queue of their own, so that a ticket's offers never hold up the mail for its pause.
-data OfferNotices {}
-
-OfferNotices is jobs_sql.Queue<Text> {
-  name = "offer_notices"
-  Value = OfferNotice
-}
-
-pub fn queue_offer(edit tx: Tx, ticket_id: Int, offer_id: Int, corrections: Int) {
-  claim if succeeds { jobs_sql.Queue.add returned _ }
-
-  OfferNotices {}.add(edit tx, "{ticket_id}", OfferNotice { ticket_id, offer_id, corrections })
-}
-
-pub fn deliver_offers(mailer: Outbox, shop_url: Str) {
-  OfferNotices {}.run_calls(
-    :one_peer,
-    (_: Text, job: jobs.Job<OfferNotice>) => send_offer(mailer, shop_url, job),
-    options,
-  )
-}
-
-fn send_offer(mailer: Outbox, shop_url: Str, job: jobs.Job<OfferNotice>) {
-  // Only this job's offer is mailed, to its ticket's own address, and only if it was open.
-  claim before wording.of_offer(facts, terms, _, _) {
-    any find(_, id) returned some(found) {
-      id == job.value.ticket_id
-        and identical(found, facts)
-        and facts.offers.get(job.value.offer_id) is some(offer)
-        and identical(offer.terms.value, terms)
-        and offer.status is :open
-    }
-  }
-
-  claim before Outbox.send_if(_, to, _, text, _, _) {
-    any wording.of_offer(facts, _, _, _) returned written {
-      written.text == text and smtp.Address.parse(facts.ticket.email) == to
-    }
-  }
-
-  // The job only succeeds if the relay has taken the mail, the offer has ended or is gone, or its
-  // ticket has been corrected.
-  claim if succeeds {
-    mail.try_send_smtp_if returned :done(_) or any find(_, id) returned found {
-      id == job.value.ticket_id
-        and not (found is some(facts)
-          and facts.ticket.corrections == job.value.corrections
-          and facts.offers.get(job.value.offer_id)?.status is :open)
-    }
-  }
-
-  claim never uses mail.try_send_smtp
-
-  facts = find_open(job.value) else return
-  terms = facts.offers[job.value.offer_id].terms.value
-  Letter { subject, text } = wording.of_offer(facts, terms, Clock.now(), shop_url)
-  verdict = mailer.send_if(recipient(facts), subject, text, job.idempotency_key, () => {
-    claim if succeeds and result {
-      any find(_, id) returned some(found) {
-        id == job.value.ticket_id and found.ticket.email == facts.ticket.email
-      }
-    }
-
-    find_open(job.value) is some(latest) and latest.ticket.email == facts.ticket.email
-  })
-
-  retry_unless_sent(verdict, job.value.ticket_id, job.added_at)
-}
-
-// It's none if the offer has ended, its ticket has been erased, or a later job has a new address.
-fn find_open(notice: OfferNotice) -> Facts? {
-  facts = try db.snapshot(tx => find(edit tx, notice.ticket_id))
-  if facts.offers.get(notice.offer_id)?.status is not :open { return none }
-  if facts.ticket.corrections != notice.corrections { return none }
-  facts
 }

@@ -225,6 +225,9 @@ spec fn Action.names_line(self, id: Int) -> Bool {
 
 // ## Changing a ticket
 
+// What a mail asks the customer to answer.
+pub type Topic = total(cents: Int) | offer(id: Int)
+
 // What a change calls for. A new address has had none of the ticket's mail, so it needs it again.
 pub data Mailing { of_total: Bool, to_new_address: Bool }
 

@@ -1,6 +1,6 @@
 // What the mail about a ticket says.
 import ./money { amount }
-import ./repair { Line, Offer, Terms, Ticket }
+import ./repair { Line, Offer, Terms, Ticket, Topic }
 
 // All that a mail is written from. It has no approvals or record of addresses, so the only address
 // in it is the ticket's own.
@@ -14,7 +14,26 @@ pub data Facts {
 
 pub data Letter { subject: Text, text: Text }
 
-pub fn of_total(facts: Facts, shop_url: Str) -> Letter {
+pub fn write(facts: Facts, topic: Topic, now: Moment, shop_url: Str) -> Letter {
+  // It's about this topic, and is written from these facts.
+  claim before of_total(given, _) { identical(given, facts) and topic is :total(_) }
+  claim before of_offer(given, terms, _, _) {
+    identical(given, facts)
+      and topic is :offer(id)
+      and facts.offers.get(id) is some(offer)
+      and identical(offer.terms.value, terms)
+  }
+
+  claim any of_total returned letter { letter == result }
+    or any of_offer returned letter { letter == result }
+
+  match topic {
+    :total(_) => of_total(facts, shop_url)
+    :offer(id) => of_offer(facts, facts.offers[id].terms.value, now, shop_url)
+  }
+}
+
+fn of_total(facts: Facts, shop_url: Str) -> Letter {
   ticket = facts.ticket
   total = amount(ticket.estimate_cents)
   opening = if ticket.approved_cents is some(approved) {
@@ -42,7 +61,7 @@ pub fn of_total(facts: Facts, shop_url: Str) -> Letter {
   Letter { subject: "Please approve {total} for bike repair {facts.id}", text }
 }
 
-pub fn of_offer(facts: Facts, terms: Terms, now: Moment, shop_url: Str) -> Letter {
+fn of_offer(facts: Facts, terms: Terms, now: Moment, shop_url: Str) -> Letter {
   ticket = facts.ticket
   replaced =
     facts.lines.filter_map((id, line) => if terms.replaces.has(id) { copy line } else { none })
