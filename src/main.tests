@@ -47,8 +47,8 @@ fn mechanic() -> TestClient { with_token("max", mechanic_token) }
 
 fn mia() -> TestClient { with_token("mia", mias_token) }
 
-fn new_ticket(email: Str, bike: Str = "Red tourer") -> Text {
-  json.object().put("email", email).put("bike", bike).put("problem", "It skips gears.").finish()
+fn new_ticket(email: Str, bike: Str = "Red tourer", problem: Str = "It skips gears.") -> Text {
+  json.object().put("email", email).put("bike", bike).put("problem", problem).finish()
 }
 
 fn take_in(name: Str) -> Int {
@@ -78,10 +78,10 @@ fn confirmed(name: Str) -> TestClient {
   with_token(name, send_code(email, mailed_code(email)).text_at("token"))
 }
 
-fn line(kind: Str, unit_cents: Int, quantity: Int = 1) -> Text {
+fn line(kind: Str, unit_cents: Int, quantity: Int = 1, description: Str = "A new chain") -> Text {
   json.object()
     .put("kind", kind)
-    .put("description", "A new chain")
+    .put("description", description)
     .put("quantity", quantity)
     .put("unit_cents", unit_cents)
     .finish()
@@ -716,13 +716,19 @@ test "a mechanic's change and the storage job don't deadlock" {
 
 // ## Offers
 
-fn named_line(kind: Str, description: Str, unit_cents: Int) -> Text {
-  line(kind, unit_cents).replace("A new chain", description)
+// `replaces` is that field's JSON, and none leaves the field out.
+fn new_offer(lines: [Text], reason: Str = "Cracked rim", replaces: Str? = none) -> Text {
+  replacing = if replaces is some(ids) { ", \"replaces\": {ids}" } else { "" }
+  "\{\"reason\": {json.quote(reason)}, \"lines\": [{lines.join(", ")}]{replacing}}"
 }
 
-fn offer(id: Int, lines: [Text], replaces: [Int] = []) -> Reply {
-  replacing = if replaces.is_empty() { "" } else { ", \"replaces\": {replaces}" }
-  body = "\{\"reason\": \"Cracked rim\", \"lines\": [{lines.join(", ")}]{replacing}}"
+fn offer(id: Int, lines: [Text], replaces: [Int] = [], reason: Str = "Cracked rim") -> Reply {
+  body = if replaces.is_empty() {
+    new_offer(lines, reason)
+  } else {
+    new_offer(lines, reason, "{replaces}")
+  }
+
   mechanic().post("/tickets/{id}/offers", body)
 }
 
@@ -733,7 +739,10 @@ fn offer_part(id: Int, cents: Int, replaces: [Int] = []) -> Int {
 }
 
 fn offer_wheel(id: Int) -> Reply {
-  offer(id, [named_line("part", "Wheel", 7_000), named_line("labor", "Fitting", 2_000)])
+  offer(id, [
+    line("part", 7_000, description: "Wheel"),
+    line("labor", 2_000, description: "Fitting"),
+  ])
 }
 
 fn end_offer(client: TestClient, id: Int, offer_id: Int, ending: Str) -> Reply {
@@ -809,19 +818,18 @@ test "an offer needs a mechanic, an open quote, and lines that make sense" {
       expect offer(id, lines).status() == 400
     }
 
-    for reason in ["", "x".repeat(201), `a\u0000`] {
-      body = "\{\"reason\": \"{reason}\", \"lines\": [{bell}]}"
-      expect mechanic().post("/tickets/{id}/offers", body).status() == 400
+    for reason in ["", "x".repeat(201), "a\u{0}"] {
+      expect offer(id, [bell], reason: reason).status() == 400
     }
 
-    expect offer(id, [named_line("part", `a\u0000`, 1)]).status() == 400
+    expect offer(id, [line("part", 1, description: "a\u{0}")]).status() == 400
     expect offer(id, [bell], replaces: [storage_line]).status() == 400
     expect offer(id, [bell], replaces: [own_line, own_line]).status() == 400
     expect offer(id, [bell], replaces: [own_line, others_line]).status() == 404
     expect offer(999, [bell]).status() == 404
     expect conflict(offer(draft, [bell])) == "wrong_status"
 
-    body = "\{\"reason\": \"{"é".repeat(200)}\", \"lines\": [{bell}], \"replaces\": null}"
+    body = new_offer([bell], reason: "é".repeat(200), replaces: "null")
     expect ann.post("/tickets/{id}/offers", body).status() == 403
     expect ticket(id).body == before.body
     expect mechanic().post("/tickets/{id}/offers", body).status() == 201
@@ -1085,7 +1093,7 @@ test "the customer is mailed each offer, with what it adds, replaces and costs" 
     since = checkpoint()
     service = offer_wheel(id).int_at("lines.0.id")
     expect becomes_true(20s, () => offer_mails(since).size == 1)
-    _ = offer(id, [named_line("labor", "Tune-up", 7_450)], replaces: [service])
+    _ = offer(id, [line("labor", 7_450, description: "Tune-up")], replaces: [service])
     expect becomes_true(20s, () => offer_mails(since).size == 2)
     expect consistently(5s, () => since.outgoing_calls("MAIL").size == 2)
 
@@ -1160,7 +1168,7 @@ test "whatever fails, a retried offer is made once and mailed" {
     id = quoted("ann", 10_000)
     wait(2s)
     retrying = mechanic().with_header("idempotency-key", "bell")
-    body = "\{\"reason\": \"No bell\", \"lines\": [{line("part", 500)}]}"
+    body = new_offer([line("part", 500)], reason: "No bell")
     since = checkpoint()
     simulate(() => { _ = retrying.post("/tickets/{id}/offers", body) })
 
@@ -1660,8 +1668,8 @@ fn quoted_tourer(storage_cents_per_day: Int) -> Int {
   kill()
   start(["STORAGE_CENTS_PER_DAY={storage_cents_per_day}"])
   id = mechanic().post("/tickets", new_ticket("ann@example.com")).int_at("id")
-  _ = mechanic().post("/tickets/{id}/lines", named_line("labor", "Service", 8_000))
-  tires = line("part", 1_500, quantity: 2).replace("A new chain", "Tire")
+  _ = mechanic().post("/tickets/{id}/lines", line("labor", 8_000, description: "Service"))
+  tires = line("part", 1_500, quantity: 2, description: "Tire")
   _ = (mechanic().post("/tickets/{id}/lines", tires), tell(id, "quote"))
   id
 }
@@ -1728,12 +1736,8 @@ test "an offer's mail gives what it replaces, the total if accepted and the last
     waiting = tell(id, "wait-for-parts")
     pass(day * 6)
     since = after_mail_is_sent()
-    plain = line("part", 1_200, quantity: 2).replace("A new chain", "Plain tire")
-    made = mechanic().post(
-      "/tickets/{id}/offers",
-      "\{\"reason\": \"In stock now\", \"lines\": [{plain}], \"replaces\": [{waiting.int_at("lines.1.id")}]}",
-    )
-
+    plain = line("part", 1_200, quantity: 2, description: "Plain tire")
+    made = offer(id, [plain], replaces: [waiting.int_at("lines.1.id")], reason: "In stock now")
     expect_one_mail(
       since,
       "An offer for bike repair {id}",
@@ -1779,17 +1783,14 @@ table Field     | shown_at: Str {
 
 // Sends a request that's in order, apart from these words.
 fn type_into(field: Field, id: Int, words: Str) -> Reply {
-  (typed, bell) = (json.quote(words), line("part", 500))
-  described = bell.replace(`"A new chain"`, typed)
+  (bell, described) = (line("part", 500), line("part", 500, description: words))
   match field {
     :bike => mechanic().post("/tickets", new_ticket("ann@example.com", bike: words))
-    :problem =>
-      mechanic().post("/tickets", new_ticket("ann@example.com").replace(`"It skips gears."`, typed))
+    :problem => mechanic().post("/tickets", new_ticket("ann@example.com", problem: words))
     :added_line => mechanic().post("/tickets/{id}/lines", described)
     :replaced_line =>
       mechanic().put("/tickets/{id}/lines/{ticket(id).int_at("lines.0.id")}", described)
-    :reason =>
-      mechanic().post("/tickets/{id}/offers", "\{\"reason\": {typed}, \"lines\": [{bell}]}")
+    :reason => offer(id, [bell], reason: words)
     :offered_line => offer(id, [bell, described])
   }
 }
@@ -2197,8 +2198,7 @@ fn compare_with_model(all_steps: [Step]) {
 
 fn mailed_totals(since: scenarios.Checkpoint, name: Str = "ann") -> List<Int> {
   notices_since(since, name).map(mail => {
-    amount = mail.header("subject").words().list()[2]
-    amount.replace(",", "").replace(".", "").to_int() else panic("the subject has an amount")
+    cents_after(mail.header("subject"), "Please approve ") else panic("the subject has an amount")
   })
 }
 
@@ -2208,17 +2208,16 @@ test "the database refuses an edit by hand that breaks a rule" {
   with_server(() => {
     (id, _) = in_progress()
     _ = add_part(id, 5_000)
-    with db.Pool = db.new_pool(), Db = test_db.of_scene() {
-      expect db.execute("update ticket set bike = 'Blue tourer'") == 1
-      expect db.execute("update ticket set status = 'in_progress'") fails
-      expect db.execute("update ticket set approved_cents = 15000") fails
-      expect db.execute("update ticket_line set unit_cents = 1") fails
-      expect db.execute("update approval set approved_at = now()") fails
-      expect db.execute("delete from approval") fails
-      expect db.execute(
-        "insert into approval values ({id}, 2, 'bo@example.com', 10000, now())"
-      ) fails
-    }
+    expect by_hand(["update ticket set bike = 'Blue tourer'"]) == "saved"
+    expect ticket(id).text_at("bike") == "Blue tourer"
+    expect by_hand(["update ticket set status = 'in_progress'"]) == "work_is_approved"
+    expect by_hand(["update ticket set approved_cents = 15000"])
+      .contains("owners_last_approval_counts")
+    expect by_hand(["update ticket_line set unit_cents = 1"]).contains("estimate_adds_up")
+    expect by_hand(["update approval set approved_at = now()"]).contains("approval_is_final")
+    expect by_hand(["delete from approval"]).contains("approval_is_kept")
+    expect by_hand(["insert into approval values ({id}, 2, 'bo@example.com', 10000, now())"])
+      .contains("approved_by_owner")
   })
 }
 
@@ -2402,7 +2401,7 @@ fn approval_by_hand(id: Int, total_cents: Int, time: Str = "2027-01-01") -> List
 }
 
 fn offer_by_hand(id: Int, status: Str, offered_line: Str) -> List<sql.Statement> {
-  terms = "\{\"reason\": \"Worn\", \"lines\": [{offered_line}], \"replaces\": []}"
+  terms = new_offer([offered_line], reason: "Worn", replaces: "[]")
   [
     "update ticket set status = 'quoted' where id = {id}",
     "insert into offer values ({id}, 1, {terms}::text::jsonb, {status})",
