@@ -1,26 +1,38 @@
 // These tests run the real server beside an empty database, on a simulated network and clock.
 import json
 import keys { FakeKeys }
-import smtp
 import sql
 import tasks
 import server/access_test
 import server/db { Schema }
 import server/request_search
 import server/scenarios {
-  Reply, TestClient, anonymous, as_user, becomes_true, checkpoint, consistently, day, kill,
+  Checkpoint, Reply, TestClient, anonymous, becomes_true, checkpoint, consistently, day, kill,
   mail_relay_address, move_clock, set_peer, start, wait,
 }
 import server/test_db
 import server/two_worlds
+import ./tests/helpers/mailbox {
+  after_mail_is_sent, codes_since, has_notice, mailed_totals, notices_since, offer_amounts,
+  offer_mails,
+}
+import ./tests/helpers/replies {
+  address_changes, approved_at, approved_totals, approvers, column, conflict, last_offer_id,
+  line_totals, offers,
+}
+import ./tests/helpers/requests {
+  accept, add_part, answer, confirmed, correct, correct_to_ann, end_offer, in_progress, line,
+  listed_ids, mailed_code, mechanic, mia, new_offer, new_ticket, offer, offer_part, offer_wheel,
+  quoted, reject, send_code, take_in, tell, ticket, with_token, withdraw,
+}
 
 with scenarios
 
 // The test database accepts any client, so its password is empty.
 with Keys, KeyChecks = FakeKeys.with_keys([("DATABASE_URL", "".bytes)])
 
-const mechanic_token: Str = "the-mechanics-token-for-tests"
-const mias_token: Str = "another-mechanics-token-for-tests"
+pub const mechanic_token: Str = "the-mechanics-token-for-tests"
+pub const mias_token: Str = "another-mechanics-token-for-tests"
 
 fn with_server(scene: fn()) { with_database(database.Migrations.steps, [], scene) }
 
@@ -37,80 +49,6 @@ fn usual_settings() -> List<Text> {
 // The server runs any migrations that come after `migrated`.
 fn with_database(migrated: [db.Step], inserts: [Sql], autostart: Bool = true, scene: fn()) {
   test_db.run(main, migrated, autostart, settings: usual_settings(), inserts: inserts, scene)
-}
-
-fn with_token(name: Str, token: Str) -> TestClient {
-  as_user(name).with_header("authorization", "Bearer {token}")
-}
-
-fn mechanic() -> TestClient { with_token("max", mechanic_token) }
-
-fn mia() -> TestClient { with_token("mia", mias_token) }
-
-fn new_ticket(email: Str, bike: Str = "Red tourer", problem: Str = "It skips gears.") -> Text {
-  json.object().put("email", email).put("bike", bike).put("problem", problem).finish()
-}
-
-fn take_in(name: Str) -> Int {
-  mechanic().post("/tickets", new_ticket("{name}@example.com", "{name}'s tourer")).int_at("id")
-}
-
-fn mailed_code(email: Str) -> Text {
-  since = checkpoint()
-  expect anonymous().post("/codes", json.object().put("email", email).finish()).status() == 202
-  expect becomes_true(20s, () => not codes_since(since, email).is_empty())
-  codes_since(since, email)[0]
-}
-
-fn codes_since(since: scenarios.Checkpoint, email: Str) -> List<Text> {
-  // SMTP puts quotes around some addresses.
-  to = smtp.Address.parse(email.lower_ascii()) else panic("the test's address is valid")
-  since.outgoing_calls("MAIL {to.smtp_text()}")
-    .filter_map(mail => { copy (try mail.body.cut_text("Your code is ").1).lines()[0] })
-}
-
-fn send_code(email: Str, code: Str) -> Reply {
-  anonymous().post("/session", json.object().put("email", email).put("code", code).finish())
-}
-
-fn confirmed(name: Str) -> TestClient {
-  email = "{name}@example.com"
-  with_token(name, send_code(email, mailed_code(email)).text_at("token"))
-}
-
-fn line(kind: Str, unit_cents: Int, quantity: Int = 1, description: Str = "A new chain") -> Text {
-  json.object()
-    .put("kind", kind)
-    .put("description", description)
-    .put("quantity", quantity)
-    .put("unit_cents", unit_cents)
-    .finish()
-}
-
-fn add_part(id: Int, cents: Int) -> Reply {
-  mechanic().post("/tickets/{id}/lines", line("part", cents))
-}
-
-fn tell(id: Int, work: Str) -> Reply { mechanic().post("/tickets/{id}/{work}", "") }
-
-fn answer(client: TestClient, id: Int, decision: Str, total_cents: Int) -> Reply {
-  client.post("/tickets/{id}/{decision}", json.object().put("total_cents", total_cents).finish())
-}
-
-fn ticket(id: Int) -> Reply { mechanic().get("/tickets/{id}") }
-
-fn quoted(name: Str, cents: Int) -> Int {
-  id = take_in(name)
-  expect add_part(id, cents).status() == 201 and tell(id, "quote").text_at("status") == "quoted"
-  id
-}
-
-// Returns a ticket that Ann has approved, and Ann.
-fn in_progress(cents: Int = 10_000) -> (Int, TestClient) {
-  (id, ann) = (quoted("ann", cents), confirmed("ann"))
-  expect answer(ann, id, "approve", cents).text_at("status") == "approved"
-  expect tell(id, "start").text_at("status") == "in_progress"
-  (id, ann)
 }
 
 test "the server doesn't start without the shop's address, or a sender for its mail" {
@@ -290,10 +228,6 @@ test "lines that are added at the same time all count" {
 
 // ## Approving
 
-fn approved_at(shown: Reply, index: Int) -> Moment {
-  json.decode<Moment>(shown.json_at("approvals.{index}.approved_at"))
-}
-
 test "a dearer part stops the work until the customer approves the new total" {
   with_server(() => {
     (id, ann) = in_progress()
@@ -410,15 +344,6 @@ test "an approval that races a price rise and a start never lets dearer work beg
 }
 
 // ## Mail
-
-fn notices_since(since: scenarios.Checkpoint, name: Str = "ann") -> List<scenarios.OutgoingCall> {
-  since.outgoing_calls("MAIL {name}@example.com")
-    .filter(mail => mail.header("subject").starts_with("Please approve"))
-}
-
-fn has_notice(since: scenarios.Checkpoint, words: Str) -> Bool {
-  notices_since(since).any(mail => mail.body.contains(words))
-}
 
 test "the customer is mailed the quote, a pause and a new total, and not a small rise" {
   with_server(() => {
@@ -715,68 +640,6 @@ test "a mechanic's change and the storage job don't deadlock" {
 }
 
 // ## Offers
-
-// `replaces` is that field's JSON, and none leaves the field out.
-fn new_offer(lines: [Text], reason: Str = "Cracked rim", replaces: Str? = none) -> Text {
-  replacing = if replaces is some(ids) { ", \"replaces\": {ids}" } else { "" }
-  "\{\"reason\": {json.quote(reason)}, \"lines\": [{lines.join(", ")}]{replacing}}"
-}
-
-fn offer(id: Int, lines: [Text], replaces: [Int] = [], reason: Str = "Cracked rim") -> Reply {
-  body = if replaces.is_empty() {
-    new_offer(lines, reason)
-  } else {
-    new_offer(lines, reason, "{replaces}")
-  }
-
-  mechanic().post("/tickets/{id}/offers", body)
-}
-
-fn last_offer_id(made: Reply) -> Int { made.int_at("offers.{made.int_at("offers.size") - 1}.id") }
-
-fn offer_part(id: Int, cents: Int, replaces: [Int] = []) -> Int {
-  last_offer_id(offer(id, [line("part", cents)], replaces))
-}
-
-fn offer_wheel(id: Int) -> Reply {
-  offer(id, [
-    line("part", 7_000, description: "Wheel"),
-    line("labor", 2_000, description: "Fitting"),
-  ])
-}
-
-fn end_offer(client: TestClient, id: Int, offer_id: Int, ending: Str) -> Reply {
-  client.post("/tickets/{id}/offers/{offer_id}/{ending}", "")
-}
-
-fn accept(client: TestClient, id: Int, offer_id: Int, total_cents: Int) -> Reply {
-  answer(client, id, "offers/{offer_id}/accept", total_cents)
-}
-
-fn reject(client: TestClient, id: Int, offer_id: Int) -> Reply {
-  end_offer(client, id, offer_id, "reject")
-}
-
-fn withdraw(id: Int, offer_id: Int) -> Reply { end_offer(mechanic(), id, offer_id, "withdraw") }
-
-fn conflict(refused: Reply) -> Text {
-  expect refused.status() == 409
-  refused.text_at("code")
-}
-
-// Each offer's status, or its total if it's open.
-fn offers(shown: Reply) -> List<Text> {
-  List.filled_by(shown.int_at("offers.size"), i => {
-    status = shown.text_at("offers.{i}.status")
-    total = shown.json_at("offers.{i}.total_if_accepted_cents")
-    expect (status == "open") == (total != "null")
-    if status == "open" { total } else { status }
-  })
-}
-
-fn line_totals(shown: Reply) -> List<Int> { column(shown, "lines", "total_cents") }
-
-fn approved_totals(shown: Reply) -> List<Int> { column(shown, "approvals", "total_cents") }
 
 fn open_offers(client: TestClient) -> List<Int> {
   column(client.get("/tickets"), "items", "open_offers")
@@ -1079,12 +942,6 @@ test "if an offer is accepted just as it's withdrawn, all of one happens and non
   })
 }
 
-fn offer_mails(since: scenarios.Checkpoint, name: Str = "ann") -> List<Text> {
-  since.outgoing_calls("MAIL {name}@example.com")
-    .filter(mail => mail.header("subject").starts_with("An offer"))
-    .map(mail => mail.body)
-}
-
 test "the customer is mailed each offer, with what it adds, replaces and costs" {
   with_server(() => {
     (id, _) = in_progress(8_000)
@@ -1179,20 +1036,7 @@ test "whatever fails, a retried offer is made once and mailed" {
 
 // ## Correcting an address
 
-fn correct(id: Int, email: Str, client: TestClient = mechanic()) -> Reply {
-  client.put("/tickets/{id}/email", json.object().put("email", email).finish())
-}
-
-fn correct_to_ann(id: Int) -> Reply { correct(id, "ann@example.com") }
-
-fn listed_ids(client: TestClient) -> List<Int> { column(client.get("/tickets"), "items", "id") }
-
-fn after_mail_is_sent() -> scenarios.Checkpoint {
-  expect becomes_true(5m, () => test_db.rows("select status from st_jobs").is_empty())
-  checkpoint()
-}
-
-fn expect_only_ann_mailed(since: scenarios.Checkpoint, totals: List<Int>, offer_count: Int) {
+fn expect_only_ann_mailed(since: Checkpoint, totals: List<Int>, offer_count: Int) {
   _ = after_mail_is_sent()
   expect mailed_totals(since) == totals and offer_mails(since).size == offer_count
   expect since.outgoing_calls("MAIL").size == totals.size + offer_count
@@ -1461,14 +1305,6 @@ test "an approval that races a correction and a start never leaves the work goin
 
 // ## The record of a ticket's addresses
 
-fn address_changes(shown: Reply) -> List<Text> {
-  List.filled_by(shown.int_at("address_changes.size"), i => {
-    at = "address_changes.{i}"
-    (from, to) = (shown.text_at("{at}.from_email"), shown.text_at("{at}.to_email"))
-    "{from} to {to} by {shown.text_at("{at}.mechanic")}"
-  })
-}
-
 const bo_to_ann: Text = "bo@example.com to ann@example.com by max"
 
 test "correcting the wrong ticket leaves a record of its address, so it can be put back" {
@@ -1532,13 +1368,6 @@ test "corrections that race are each recorded with the address that they replace
 
 // ## Other customers' addresses
 
-// The address on each approval, or "null".
-fn approvers(shown: Reply) -> List<Text> {
-  List.filled_by(shown.int_at("approvals.size"), i => {
-    shown.json_at("approvals.{i}.email").replace("\"", "")
-  })
-}
-
 test "a customer sees another address's approval, but not that address" {
   with_server(() => {
     (id, ann, anne) = (quoted("anne", 8_000), confirmed("ann"), confirmed("anne"))
@@ -1575,21 +1404,11 @@ test "a customer sees another address's approval, but not that address" {
 // ## The total in an offer's mail
 
 // Waits for the one offer that's mailed to this customer.
-fn offer_mail(since: scenarios.Checkpoint, name: Str = "ann") -> Text {
+fn offer_mail(since: Checkpoint, name: Str = "ann") -> Text {
   _ = after_mail_is_sent()
   mails = offer_mails(since, name)
   expect mails.size == 1
   copy mails[0]
-}
-
-// The total if accepted, and the last approval.
-fn offer_amounts(mail: Str) -> (Int?, Int?) {
-  (cents_after(mail, "The total if accepted is "), cents_after(mail, "You last approved "))
-}
-
-fn cents_after(mail: Str, words: Str) -> Int? {
-  amount = try (try mail.cut_text(words).1).words().first()
-  amount.replace(",", "").replace(".", "").to_int() else panic("an amount follows those words")
 }
 
 test "a free offer's mail shows the rise that accepting it would approve" {
@@ -1674,7 +1493,7 @@ fn quoted_tourer(storage_cents_per_day: Int) -> Int {
   id
 }
 
-fn expect_one_mail(since: scenarios.Checkpoint, subject: Str, text: Str) {
+fn expect_one_mail(since: Checkpoint, subject: Str, text: Str) {
   _ = after_mail_is_sent()
   mails = since.outgoing_calls("MAIL")
   expect mails.size == 1 and mails[0].header("subject") == subject
@@ -1877,6 +1696,7 @@ fn Which.index(self, count: Int) -> Int {
 }
 
 type Owner = ann | anne
+
 type Mechanic = max | mia
 
 type OfferStep =
@@ -1923,7 +1743,7 @@ fn Model.approved(self) -> Int? {
   if by == @owner { cents } else { none }
 }
 
-fn Model.has_all_mail(self, since: scenarios.Checkpoint) -> Bool {
+fn Model.has_all_mail(self, since: Checkpoint) -> Bool {
   Owner.all.all(owner => {
     totals = @mailed.filter(mail => mail.0 == owner).map(mail => mail.1)
     offered = @offers_mailed.filter(mail => mail.0 == owner).map(mail => mail.1)
@@ -2119,10 +1939,6 @@ fn chosen_total(seen: Reply, which: Which) -> Int {
     else seen.int_at("estimate_cents")
 }
 
-fn column(shown: Reply, list: Str, field: Str) -> List<Int> {
-  List.filled_by(shown.int_at("{list}.size"), i => shown.int_at("{list}.{i}.{field}"))
-}
-
 // A run begins with some of these, since random steps would seldom get far.
 const opening: List<Step> = [
   :add(:wheel),
@@ -2135,6 +1951,7 @@ const opening: List<Step> = [
 ]
 
 type OpeningSize = Int where 0 <= it <= 7
+
 type Steps = List<Step> where it.size <= 12
 
 test "the server agrees with a plain model of a ticket" (begun: OpeningSize, steps: Steps) {
@@ -2193,12 +2010,6 @@ fn compare_with_model(all_steps: [Step]) {
 
     wait(2s)
     expect model.has_all_mail(since) and ticket(bos).body == untouched
-  })
-}
-
-fn mailed_totals(since: scenarios.Checkpoint, name: Str = "ann") -> List<Int> {
-  notices_since(since, name).map(mail => {
-    cents_after(mail.header("subject"), "Please approve ") else panic("the subject has an amount")
   })
 }
 
