@@ -120,6 +120,10 @@ pub fn reject(client: TestClient, id: Int, offer_id: Int) -> Reply {
 
 pub fn withdraw(id: Int, offer_id: Int) -> Reply { end_offer(mechanic(), id, offer_id, "withdraw") }
 
+pub fn open_offers(client: TestClient) -> List<Int> {
+  column(client.get("/tickets"), "items", "open_offers")
+}
+
 // ## Tickets to begin from
 
 pub fn quoted(name: Str, cents: Int) -> Int {

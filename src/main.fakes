@@ -1,0 +1,8 @@
+// The providers for a test that runs the server, which it gets by saying `with main`.
+import keys { FakeKeys }
+import server/scenarios
+
+with scenarios
+
+// The test database accepts any client, so its password is empty.
+with Keys, KeyChecks = FakeKeys.with_keys([("DATABASE_URL", "".bytes)])
