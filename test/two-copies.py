@@ -94,6 +94,18 @@ def ok(*arguments, **options):
     return reply
 
 
+@contextlib.contextmanager
+def held_mail(method, path, body=None):
+    """Makes a request, and gives its reply. The mail that it causes waits at the relay until the block ends."""
+    hold = threading.Barrier(2, timeout=60)
+    holds.append(hold)
+    reply = ok(method, path, body)
+    hold.wait()  # The server has connected.
+    yield reply
+    hold.wait()  # The relay goes on.
+    hold.wait()  # The mail has been taken or withdrawn.
+
+
 def mailed(pattern):
     for _ in range(600):
         if found := re.search(pattern, "\n".join(mails)):
@@ -129,13 +141,8 @@ def change_while_the_relay_is_slow(ann):
     ]:
         id = ok("POST", "/tickets", {"email": "ann@example.com", "bike": "Tourer", "problem": "Gears"})["id"]
         ok("POST", f"/tickets/{id}/lines", part(15_000))
-        hold = threading.Barrier(2, timeout=60)
-        holds.append(hold)
-        ok("POST", f"/tickets/{id}/quote")
-        hold.wait()
-        ok("POST", f"/tickets/{id}/{action}", body, token=token, copy=1)
-        hold.wait()
-        hold.wait()
+        with held_mail("POST", f"/tickets/{id}/quote"):
+            ok("POST", f"/tickets/{id}/{action}", body, token=token, copy=1)
 
         for total in totals:
             mailed(f"Please approve {total} for bike repair {id}\n")
@@ -150,13 +157,8 @@ def end_an_offer_while_the_relay_is_slow(ann):
 
     bell = {"reason": "No bell", "lines": [{"kind": "part", "description": "Bell", "unit_cents": 500}]}
     for ending, body, token in [("withdraw", None, MECHANIC), ("reject", None, ann), ("accept", {"total_cents": 500}, ann)]:
-        hold = threading.Barrier(2, timeout=60)
-        holds.append(hold)
-        offer = ok("POST", f"/tickets/{id}/offers", bell)["offers"][-1]
-        hold.wait()
-        ok("POST", f"/tickets/{id}/offers/{offer['id']}/{ending}", body, token=token, copy=1)
-        hold.wait()
-        hold.wait()
+        with held_mail("POST", f"/tickets/{id}/offers", bell) as ticket:
+            ok("POST", f"/tickets/{id}/offers/{ticket['offers'][-1]['id']}/{ending}", body, token=token, copy=1)
         assert not any("No bell" in mail for mail in mails), ending
 
 
@@ -171,13 +173,8 @@ def correct_an_address_while_the_relay_is_slow():
             received(wrong, 1)
             subjects.append(f"An offer for bike repair {id}")
 
-        hold = threading.Barrier(2, timeout=60)
-        holds.append(hold)
-        ok("POST", f"/tickets/{id}/{action}", body)
-        hold.wait()
-        ok("PUT", f"/tickets/{id}/email", {"email": right}, copy=1)
-        hold.wait()
-        hold.wait()
+        with held_mail("POST", f"/tickets/{id}/{action}", body):
+            ok("PUT", f"/tickets/{id}/email", {"email": right}, copy=1)
         assert received(right, len(subjects)) == sorted(subjects), recipients
         assert recipients.get(wrong, []) == subjects[:-1], recipients
 
