@@ -1,6 +1,5 @@
 // What one customer can learn of another.
 import sql
-import server/db { Schema }
 import server/scenarios { TestClient, anonymous }
 import server/two_worlds
 import /src/database
@@ -102,7 +101,7 @@ const misspelled_ticket: Sql = """
   """
 
 test "a stranger's answer isn't affected by what the ticket holds" {
-  with_database(database.Migrations.steps[..15], [misspelled_ticket], () => {
+  with_database(database.first_release, [misspelled_ticket], () => {
     bo = confirmed("bo")
     for decision in ["approve", "decline"] {
       refused = answer(bo, 1, decision, 0)

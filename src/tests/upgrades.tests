@@ -1,8 +1,7 @@
 // This build, on databases that earlier releases left.
 import sql
-import server/db { Schema }
 import server/scenarios { anonymous, becomes_true, start }
-import /src/database
+import /src/database { first_release, with_corrections }
 import /src/main { by_hand, with_database }
 import ./helpers/replies { address_changes, approved_totals, approvers, line_totals, offers }
 import ./helpers/requests {
@@ -10,8 +9,6 @@ import ./helpers/requests {
 }
 
 with main
-
-const first_release = database.Migrations.steps[..15]
 
 // A ticket that was approved twice, and has waited two days for parts. It's one statement, since
 // the rules are checked after each.
@@ -64,8 +61,6 @@ test "a ticket that was readdressed by hand stops the upgrade, and can still be 
   })
 }
 
-const before_address_changes = database.Migrations.steps[..37]
-
 // Anne approved this ticket, and it was then corrected to Ann.
 const blank_corrected_ticket: List<Sql> = [
   """
@@ -83,7 +78,7 @@ const blank_corrected_ticket: List<Sql> = [
 ]
 
 test "a ticket with blank text and an unrecorded correction goes on working" {
-  with_database(before_address_changes, blank_corrected_ticket, () => {
+  with_database(with_corrections, blank_corrected_ticket, () => {
     expect address_changes(ticket(1)).is_empty() and approvers(ticket(1)) == ["anne@example.com"]
     ann = confirmed("ann")
     expect approvers(ann.get("/tickets/1")) == ["null"]
