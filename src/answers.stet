@@ -18,11 +18,11 @@ pub fn add_routes(edit router: http.Router<Text>) {
 pub data ShownTotal is Json { total_cents: Int }
 
 fn approve(customer: Customer, edit tx: Tx, id: Int, shown: ShownTotal) -> Changed {
-  changes.by_customer(edit tx, customer, id, :approve, shown.total_cents)
+  changes.by_customer(edit tx, customer, id, :approve(shown.total_cents))
 }
 
 fn decline(customer: Customer, edit tx: Tx, id: Int, shown: ShownTotal) -> Changed {
-  changes.by_customer(edit tx, customer, id, :decline, shown.total_cents)
+  changes.by_customer(edit tx, customer, id, :decline(shown.total_cents))
 }
 
 fn accept_offer(
@@ -32,11 +32,11 @@ fn accept_offer(
   offer_id: Int,
   shown: ShownTotal,
 ) -> Changed {
-  changes.answer_offer(edit tx, customer, id, offer_id, :accept(shown.total_cents))
+  changes.by_customer(edit tx, customer, id, :accept_offer(offer_id, shown.total_cents))
 }
 
 fn reject_offer(customer: Customer, edit tx: Tx, id: Int, offer_id: Int) -> Changed {
-  changes.answer_offer(edit tx, customer, id, offer_id, :reject)
+  changes.by_customer(edit tx, customer, id, :reject_offer(offer_id))
 }
 
 fn show(customer: Customer, edit tx: Tx, id: Int) -> TicketView? {

@@ -7,9 +7,7 @@ import server/db_group
 import server/http
 import ./access { Customer, Mechanic }
 import ./notices { Notice }
-import ./repair {
-  Action, Answer, Choice, Decision, Mailing, OfferAnswer, Refusal, Repair, Topic, Work,
-}
+import ./repair { Action, Answer, Mailing, Refusal, Repair, Topic, Work }
 
 fn tables(edit stored: Repair, edit group: db_group.Tables) {
   group.required_row("ticket (id)", edit stored.ticket)
@@ -28,28 +26,9 @@ pub fn by_mechanic(edit tx: Tx, mechanic: Mechanic, id: Int, work: Work) -> Chan
   Changed { note: (), reply: id }
 }
 
-pub fn by_customer(
-  edit tx: Tx,
-  customer: Customer,
-  id: Int,
-  decision: Decision,
-  shown_cents: Int,
-) -> Changed {
+pub fn by_customer(edit tx: Tx, customer: Customer, id: Int, answer: Answer) -> Changed {
   lock(edit tx, access.tickets_of_customer(customer), id)
-  apply(edit tx, id, :answer(Answer { email: customer.owner.id, decision, shown_cents }))
-  Changed { note: (), reply: id }
-}
-
-pub fn answer_offer(
-  edit tx: Tx,
-  customer: Customer,
-  id: Int,
-  offer_id: Int,
-  choice: Choice,
-) -> Changed {
-  lock(edit tx, access.tickets_of_customer(customer), id)
-  answer = OfferAnswer { email: customer.owner.id, offer_id, choice }
-  apply_after_storage(edit tx, id, :answer_offer(answer))
+  apply_after_storage(edit tx, id, :answer(customer.owner.id, answer))
   Changed { note: (), reply: id }
 }
 
@@ -139,11 +118,7 @@ fn apply(edit tx: Tx, id: Int, action: Action) {
       }
 
       // All that a stranger learns of a ticket is that it wasn't found.
-      claim if action is :answer(answer) and answer.email != (old stored).ticket.email {
-        fails refusal and identical(refusal, error.not_found())
-      }
-
-      claim if action is :answer_offer(answer) and answer.email != (old stored).ticket.email {
+      claim if action is :answer(email, _) and email != (old stored).ticket.email {
         fails refusal and identical(refusal, error.not_found())
       }
 

@@ -35,44 +35,26 @@ claim never uses Db.write except [workshop.take_in, changes.apply]
 claim never uses auth.any_sign_in_as except [confirming.confirm]
 claim never uses session.begin except [confirming.confirm]
 
-// An answer is only given in the name of the customer who signed in for this request, and for the
-// total in its body.
+// An answer is only given in the name of the customer who signed in for this request.
 claim before Repair.apply(_, action, _) inside http.run_route, storage.add_day {
-  if action is :answer(answer) {
+  if action is :answer(email, _) {
     any http.SignedIn<Text>.owner(caller) returned owner {
-      caller.role == Int(Role.customer) and owner.id == answer.email
+      caller.role == Int(Role.customer) and owner.id == email
     }
   }
 }
 
+// It's for the total in the request's body.
 claim before Repair.apply(_, action, _) inside http.run_route, storage.add_day {
-  if action is :answer(answer) {
-    any http.has_read<answers.ShownTotal>(_, _, sent) returned _ {
-      sent.total_cents == answer.shown_cents
-    }
+  if action is :answer(_, :approve(cents) | :decline(cents) | :accept_offer(_, cents)) {
+    any http.has_read<answers.ShownTotal>(_, _, sent) returned _ { sent.total_cents == cents }
   }
 }
 
-// So is an answer to an offer, which is also for the offer in its path.
-claim before changes.apply(_, _, action) inside http.run_route, storage.add_day {
-  if action is :answer_offer(answer) {
-    any http.SignedIn<Text>.owner(caller) returned owner {
-      caller.role == Int(Role.customer) and owner.id == answer.email
-    }
-  }
-}
-
-claim before changes.apply(_, _, action) inside http.run_route, storage.add_day {
-  if action is :answer_offer(answer) and answer.choice is :accept(shown_cents) {
-    any http.has_read<answers.ShownTotal>(_, _, sent) returned _ { sent.total_cents == shown_cents }
-  }
-}
-
-claim before changes.apply(_, _, action) inside http.run_route, storage.add_day {
-  if action is :answer_offer(answer) {
-    any http.has_read<Int>(_, name, sent) returned _ {
-      name == "offer_id" and sent == answer.offer_id
-    }
+// An answer to an offer is for the one in the request's path.
+claim before Repair.apply(_, action, _) inside http.run_route, storage.add_day {
+  if action is :answer(_, :accept_offer(id, _) | :reject_offer(id)) {
+    any http.has_read<Int>(_, name, sent) returned _ { name == "offer_id" and sent == id }
   }
 }
 

@@ -13,12 +13,6 @@ pub Terms is Json
 pub data Offer { terms: json.AsText<Terms>, status: OfferStatus }
 pub Offer is Row
 
-// `shown_cents` is the offer's total as the customer saw it.
-pub type Choice = accept(shown_cents: Int) | reject
-
-// `email` is the caller's confirmed address.
-pub data OfferAnswer { email: Text, offer_id: Int, choice: Choice }
-
 // ## What the claims expect of an offer
 
 // The lines offered, less the lines replaced.
@@ -50,32 +44,21 @@ spec fn Repair.has_room_for_all(self, terms: Terms) -> Bool {
 
 // The terms of the offer that this action asks to accept, if any.
 spec fn Repair.terms_to_accept(self, action: Action) -> Terms? {
-  if action is :answer_offer(answer) and answer.choice is :accept(_) {
-    @offers.get(answer.offer_id)?.terms.value
-  } else {
-    none
-  }
+  if action is :answer(_, :accept_offer(id, _)) { @offers.get(id)?.terms.value } else { none }
 }
 
-spec fn Repair.allows_answer(self, answer: OfferAnswer) -> Bool {
-  answer.email == @ticket.email
-    and @offers.get(answer.offer_id) is some(offer)
+spec fn Repair.allows_answer_to_offer(self, email: Str, id: Int, now: Moment) -> Bool {
+  email == @ticket.email
+    and @offers.get(id) is some(offer)
     and offer.status is :open
-    and match answer.choice {
-      :accept(shown_cents) => @has_room_for_all(offer.terms.value)
-        and shown_cents == @ticket.estimate_cents + offer.terms.value.rise(@lines)
-      :reject => true
-    }
+    and not @owes_storage(now)
 }
 
 // What becomes of an offer that was open, given the action and the repair that it left.
 spec fn Repair.offer_status_after(self, action: Action, id: Int, terms: Terms) -> OfferStatus {
   match action {
-    :answer_offer(answer) if answer.offer_id == id => if answer.choice is :reject {
-      :rejected
-    } else {
-      :accepted
-    }
+    :answer(_, :accept_offer(named, _)) if named == id => :accepted
+    :answer(_, :reject_offer(named)) if named == id => :rejected
     :work(:withdraw_offer(named)) if named == id => :withdrawn
     :work(:replace_line(edited, _)) if terms.replaces.has(edited) => :lapsed
     _ if @ticket.status is :finished | :declined | :canceled => :lapsed
@@ -174,19 +157,13 @@ fn Repair.checked_total(self, terms: Terms) -> Total {
   Total.of(terms.total_with(@lines)) else fail Refusal.estimate_too_large
 }
 
-fn Repair.take_offer_answer(edit self, answer: OfferAnswer, now: Moment) {
-  match answer.choice {
-    :accept(shown_cents) => {
-      @end_offer(answer.offer_id, :accepted)
-      terms = @offers[answer.offer_id].terms.value
-      if shown_cents != terms.total_with(@lines) { fail Refusal.total_changed }
+fn Repair.accept_offer(edit self, id: Int, shown_cents: Int) {
+  @end_offer(id, :accepted)
+  terms = @offers[id].terms.value
+  if shown_cents != terms.total_with(@lines) { fail Refusal.total_changed }
 
-      @ticket.estimate_cents = @checked_total(terms)
-      terms.apply_to(edit @lines)
-      @approve_estimate(answer.email, now)
-    }
-    :reject => @end_offer(answer.offer_id, :rejected)
-  }
+  @ticket.estimate_cents = @checked_total(terms)
+  terms.apply_to(edit @lines)
 }
 
 fn Repair.end_offer(edit self, id: Int, status: OfferStatus) {

@@ -86,12 +86,15 @@ pub type Work =
   | withdraw_offer(id: Int)
   | correct_email(email: Text, mechanic: Text)
 
-pub type Decision = approve | decline
+// What a customer can say to a total or an offer. `shown_cents` is the total as they saw it.
+pub type Answer =
+  | approve(shown_cents: Int)
+  | decline(shown_cents: Int)
+  | accept_offer(id: Int, shown_cents: Int)
+  | reject_offer(id: Int)
 
-// `email` is the caller's confirmed address, and `shown_cents` is the total that they saw.
-pub data Answer { email: Text, decision: Decision, shown_cents: Int }
-
-pub type Action = work(Work) | answer(Answer) | answer_offer(OfferAnswer) | add_storage_day
+// `email` is the customer's confirmed address.
+pub type Action = work(Work) | answer(email: Text, answer: Answer) | add_storage_day
 
 pub type Refusal =
   | no_such_line
@@ -201,9 +204,9 @@ spec fn Repair.owes_storage(self, now: Moment) -> Bool {
 spec fn Action.status_after(self, ticket: Ticket) -> Status {
   status = ticket.status
   match self {
-    :answer(answer) => if answer.decision is :approve { :approved } else { :declined }
-    :answer_offer(answer) if answer.choice is :accept(_) and status is :quoted | :paused =>
-      :approved
+    :answer(_, :approve(_)) => :approved
+    :answer(_, :decline(_)) => :declined
+    :answer(_, :accept_offer(_, _)) if status is :quoted | :paused => :approved
     :work(:quote) => :quoted
     :work(:start) => :in_progress
     :work(:wait_for_parts) if status is :in_progress => :approved
@@ -305,31 +308,34 @@ pub fn Repair.apply(edit self, action: Action, now: Moment) -> Mailing {
   claim if is_done
       and was.ticket.status is :quoted | :paused
       and accepted is none
-      and action is not :answer(_) | :work(:cancel) {
+      and action is not :answer(_, :approve(_) | :decline(_)) | :work(:cancel) {
     @ticket.status == was.ticket.status
   }
 
-  // An answer is taken just when one is awaited, from the ticket's address, for its exact estimate.
-  claim if action is :answer(answer) {
+  // A total is answered just when that's awaited, from the ticket's address, for its exact
+  // estimate.
+  claim if action is :answer(email, :approve(shown_cents) | :decline(shown_cents)) {
     succeeds
       == (was.ticket.status is :quoted | :paused
-        and answer.email == was.ticket.email
-        and answer.shown_cents == was.ticket.estimate_cents)
+        and email == was.ticket.email
+        and shown_cents == was.ticket.estimate_cents)
   }
 
-  // A stranger's answer gets one refusal, whatever the ticket's status and total are.
-  claim if action is :answer(answer) and answer.email != was.ticket.email {
-    fails :not_their_ticket
-  }
-
-  claim if action is :answer_offer(answer) and answer.email != was.ticket.email {
-    fails :not_their_ticket
-  }
+  // A stranger's answer gets one refusal, whatever the ticket's status, total and offers are.
+  claim if action is :answer(email, _) and email != was.ticket.email { fails :not_their_ticket }
 
   // An offer is answered just when it's open, and from the ticket's address. Accepting also takes
   // the exact total that would result, and room for it.
-  claim if was.is_valid() and action is :answer_offer(answer) {
-    succeeds == (was.allows_answer(answer) and not was.owes_storage(now))
+  claim if was.is_valid() and action is :answer(email, :accept_offer(id, shown_cents)) {
+    succeeds
+      == (was.allows_answer_to_offer(email, id, now)
+        and accepted is some(terms)
+        and was.has_room_for_all(terms)
+        and shown_cents == was.ticket.estimate_cents + terms.rise(was.lines))
+  }
+
+  claim if was.is_valid() and action is :answer(email, :reject_offer(id)) {
+    succeeds == was.allows_answer_to_offer(email, id, now)
   }
 
   // Nothing else is refused without a reason either, and nothing that has one gets through.
@@ -347,25 +353,22 @@ pub fn Repair.apply(edit self, action: Action, now: Moment) -> Mailing {
 
   // An approval records who gave it, when, and the total that was shown. Nothing else adds one.
   claim if is_done {
-    if action is :answer(answer) and answer.decision is :approve {
-      @ticket.status is :approved
-        and @ticket.estimate_cents == answer.shown_cents
+    if action is :answer(email, :approve(shown_cents) | :accept_offer(_, shown_cents)) {
+      @ticket.estimate_cents == shown_cents
         and @approvals.size == was.approvals.size + 1
         and @approvals.get(@approvals.size) is some(added)
-        and added.email == answer.email
-        and added.approved_at == now
-        and added.total_cents == answer.shown_cents
-    } else if action is :answer_offer(answer) and answer.choice is :accept(shown_cents) {
-      @ticket.status is :approved | :in_progress
-        and @ticket.estimate_cents == shown_cents
-        and @approvals.size == was.approvals.size + 1
-        and @approvals.get(@approvals.size) is some(added)
-        and added.email == answer.email
+        and added.email == email
         and added.approved_at == now
         and added.total_cents == shown_cents
     } else {
       @approvals.size == was.approvals.size
     }
+  }
+
+  // The ticket is then approved. If an offer was accepted while work was going on, that goes on.
+  claim if is_done and action is :answer(_, :approve(_)) { @ticket.status is :approved }
+  claim if is_done and action is :answer(_, :accept_offer(_, _)) {
+    @ticket.status is :approved | :in_progress
   }
 
   // No approval is ever changed or removed.
@@ -377,7 +380,7 @@ pub fn Repair.apply(edit self, action: Action, now: Moment) -> Mailing {
 
   // Only an answer declines a ticket, and a closed ticket takes no more changes.
   claim if is_done {
-    (@ticket.status is :declined) == (action is :answer(answer) and answer.decision is :decline)
+    (@ticket.status is :declined) == (action is :answer(_, :decline(_)))
   }
 
   claim if was.ticket.status is :finished | :declined | :canceled { fails }
@@ -436,8 +439,7 @@ pub fn Repair.apply(edit self, action: Action, now: Moment) -> Mailing {
 
   // An offer that isn't accepted costs nothing, and neither stops nor starts the work.
   claim if is_done
-      and accepted is none
-      and action is :work(:make_offer(_) | :withdraw_offer(_)) | :answer_offer(_) {
+      and action is :work(:make_offer(_) | :withdraw_offer(_)) | :answer(_, :reject_offer(_)) {
     identical(self, Repair { ..was, offers: @offers })
   }
 
@@ -542,13 +544,14 @@ pub fn Repair.apply(edit self, action: Action, now: Moment) -> Mailing {
 
   asked_before = @ticket.total_to_answer()
   to_new_address = action is :work(:correct_email(email, _)) and email != @ticket.email
+
+  // This comes first, so that a stranger learns nothing from the other refusals.
+  if action is :answer(email, _) and email != @ticket.email { fail Refusal.not_their_ticket }
+  if action.comes_after_storage() and @can_add_storage_day(now) { fail Refusal.storage_day_first }
+
   match action {
-    // This comes first, so that a stranger learns nothing from the other refusals.
-    :answer_offer(answer) if answer.email != @ticket.email => fail Refusal.not_their_ticket
-    :work(_) | :answer_offer(_) if @can_add_storage_day(now) => fail Refusal.storage_day_first
     :work(work) => @do_work(work, now)
-    :answer(answer) => @take_answer(answer, now)
-    :answer_offer(answer) => @take_offer_answer(answer, now)
+    :answer(email, answer) => @take_answer(email, answer, now)
     :add_storage_day => @add_storage_day(now)
   }
 
@@ -566,6 +569,18 @@ pub fn Repair.apply(edit self, action: Action, now: Moment) -> Mailing {
   @lapse_offers(edited_id: if action is :work(:replace_line(id, _)) { id } else { none })
   is_new_question = to_new_address or @ticket.total_to_answer() != asked_before
   Mailing { of_total: @ticket.status.awaits_answer and is_new_question, to_new_address }
+}
+
+// Whether the storage days that are due have to be added before this action.
+fn Action.comes_after_storage(self) -> Bool {
+  match self {
+    :work(_) | :answer(_, :accept_offer(_, _) | :reject_offer(_)) => true
+
+    // No day is due while a total awaits an answer. At any other time the answer is refused, and
+    // adding the days could pause the ticket, and so let through an answer that nobody asked for.
+    :answer(_, :approve(_) | :decline(_)) => false
+    :add_storage_day => false
+  }
 }
 
 fn Ticket.total_to_answer(self) -> Total? {
@@ -638,16 +653,27 @@ fn Ticket.advance(edit self, from: Status, to: Status) {
   @status = to
 }
 
-fn Repair.take_answer(edit self, answer: Answer, now: Moment) {
-  // This comes first, so that a stranger learns nothing from the other refusals.
-  if answer.email != @ticket.email { fail Refusal.not_their_ticket }
-  if not @ticket.status.awaits_answer { fail Refusal.wrong_status(@ticket.status) }
-  if answer.shown_cents != @ticket.estimate_cents { fail Refusal.total_changed }
-
-  match answer.decision {
-    :approve => @approve_estimate(answer.email, now)
-    :decline => @ticket.status = :declined
+fn Repair.take_answer(edit self, email: Str, answer: Answer, now: Moment) {
+  match answer {
+    :approve(shown_cents) => {
+      @ticket.check_awaits_answer(shown_cents)
+      @approve_estimate(email, now)
+    }
+    :decline(shown_cents) => {
+      @ticket.check_awaits_answer(shown_cents)
+      @ticket.status = :declined
+    }
+    :accept_offer(id, shown_cents) => {
+      @accept_offer(id, shown_cents)
+      @approve_estimate(email, now)
+    }
+    :reject_offer(id) => @end_offer(id, :rejected)
   }
+}
+
+fn Ticket.check_awaits_answer(self, shown_cents: Int) {
+  if not @status.awaits_answer { fail Refusal.wrong_status(@status) }
+  if shown_cents != @estimate_cents { fail Refusal.total_changed }
 }
 
 fn Repair.approve_estimate(edit self, email: Str, now: Moment) {

@@ -4,8 +4,8 @@ fn part(unit_cents: Price, quantity: Quantity = 1) -> Line {
 
 fn Repair.work(edit self, work: Work) { _ = @apply(:work(work), Moment.epoch()) }
 
-fn Repair.answer(edit self, decision: Decision, shown_cents: Int, email: Str = "ann@example.com") {
-  _ = @apply(:answer(Answer { email, decision, shown_cents }), Moment.epoch())
+fn Repair.answer(edit self, answer: Answer, now: Moment = Moment.epoch()) {
+  _ = @apply(:answer("ann@example.com", answer), now)
 }
 
 fn quoted_at(cents: Price) -> Repair {
@@ -17,7 +17,7 @@ fn quoted_at(cents: Price) -> Repair {
 
 fn started_at(cents: Price) -> Repair {
   var repair = quoted_at(cents)
-  repair.answer(:approve, cents)
+  repair.answer(:approve(cents))
   repair.work(:start)
   repair
 }
@@ -71,7 +71,7 @@ test "a pause outlasts a fall in price, and the limit then follows the lower app
   repair.work(:replace_line(id, part(500)))
   expect repair.ticket.status == :paused
 
-  repair.answer(:approve, 500)
+  repair.answer(:approve(500))
   repair.work(:replace_line(id, part(551)))
   expect repair.ticket.status == :paused
 }
@@ -80,7 +80,7 @@ test "storage doesn't run before the first approval, or after the ticket is clos
   var repair = quoted_at(1_000)
   repair.work(:wait_for_parts)
   expect repair.ticket.next_storage_at is none
-  repair.answer(:approve, 1_000)
+  repair.answer(:approve(1_000))
   expect repair.ticket.next_storage_at == Moment.epoch() + 24h
   repair.work(:cancel)
   expect repair.ticket.next_storage_at is none and not repair.ticket.is_waiting_for_parts
@@ -116,9 +116,18 @@ test "the storage that's due stops at a pause, and at the largest estimate" {
 
   var repair = quoted_at(0)
   repair.work(:add_line(part(price, quantity)))
-  repair.answer(:approve, price * quantity)
+  repair.answer(:approve(price * quantity))
   repair.work(:wait_for_parts)
   expect storage_due_cents(repair.ticket, repair.lines, Moment.epoch() + time) == due
+}
+
+test "storage days that are due don't make an approved ticket take an answer to its total" {
+  var repair = started_at(1_000)
+  repair.work(:wait_for_parts)
+
+  // Eleven days would pause it at this total.
+  answer = each(Answer.approve(1_110), :decline(1_110))
+  expect repair.answer(answer, Moment.epoch() + 24h * 11) fails :wrong_status(:approved)
 }
 
 test "changing an address back doesn't restart the work" {
