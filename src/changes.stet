@@ -7,7 +7,7 @@ import server/db_group
 import server/http
 import ./access { Customer, Mechanic }
 import ./notices { Notice }
-import ./repair { Action, Answer, Mailing, Refusal, Repair, Topic, Work }
+import ./repair { Action, Answer, Mailing, Refusal, Repair, StorageDayFirst, Topic, Work }
 
 fn tables(edit stored: Repair, edit group: db_group.Tables) {
   group.required_row("ticket (id)", edit stored.ticket)
@@ -32,7 +32,11 @@ pub fn by_customer(edit tx: Tx, customer: Customer, id: Int, answer: Answer) -> 
   Changed { note: (), reply: id }
 }
 
-pub fn add_storage_day(edit tx: Tx, id: Int) { apply(edit tx, id, :add_storage_day) }
+pub fn add_storage_day(edit tx: Tx, id: Int) {
+  apply(edit tx, id, :add_storage_day) catch StorageDayFirst {} {
+    panic("a storage day doesn't wait for another")
+  }
+}
 
 // Fails with 404 unless the ticket is one of these.
 fn lock(edit tx: Tx, tickets: sql.Writable<access.Tickets, any sql.Ownership>, id: Int) {
@@ -41,11 +45,12 @@ fn lock(edit tx: Tx, tickets: sql.Writable<access.Tickets, any sql.Ownership>, i
   _ = error.found(tx.one<Int>("select id from {tickets} where id = {id} for no key update"))
 }
 
+// Each storage day that's due is a change of its own, with its own mail if it pauses the ticket.
 fn apply_after_storage(edit tx: Tx, id: Int, action: Action) {
   loop {
-    apply(edit tx, id, action) catch error.Error { code: "storage_day_first", .. } {
+    apply(edit tx, id, action) catch StorageDayFirst {} {
       // The job hasn't got to this ticket yet, as after an outage.
-      apply(edit tx, id, :add_storage_day)
+      add_storage_day(edit tx, id)
       continue
     }
 
@@ -119,10 +124,10 @@ fn apply(edit tx: Tx, id: Int, action: Action) {
 
       // All that a stranger learns of a ticket is that it wasn't found.
       claim if action is :answer(email, _) and email != (old stored).ticket.email {
-        fails refusal and identical(refusal, error.not_found())
+        fails error.Error(refusal) and identical(refusal, error.not_found())
       }
 
-      stored.apply(action, now) catch refusal { fail explain(refusal) }
+      stored.apply(action, now) catch Refusal(refusal) { fail explain(refusal) }
     },
   )
 
@@ -160,7 +165,6 @@ fn explain(refusal: Refusal) -> error.Error {
     :storage_is_automatic =>
       error.bad_request("Storage days are counted automatically.", code: "storage_is_automatic")
     :storage_not_due => error.conflict("No storage day is due.", code: "storage_not_due")
-    :storage_day_first => error.conflict("A storage day is due.", code: "storage_day_first")
     :too_many_lines => error.conflict("The ticket is full.", code: "too_many_lines")
     :too_many_offers => error.conflict("The ticket takes no more offers.", code: "too_many_offers")
     :estimate_too_large =>

@@ -109,7 +109,9 @@ pub type Refusal =
   | waiting_for_parts
   | storage_is_automatic
   | storage_not_due
-  | storage_day_first
+
+// This isn't a refusal. The caller should add the day, and then try its action again.
+pub data StorageDayFirst {}
 
 // ## What's true of every ticket
 
@@ -547,7 +549,7 @@ pub fn Repair.apply(edit self, action: Action, now: Moment) -> Mailing {
 
   // This comes first, so that a stranger learns nothing from the other refusals.
   if action is :answer(email, _) and email != @ticket.email { fail Refusal.not_their_ticket }
-  if action.comes_after_storage() and @can_add_storage_day(now) { fail Refusal.storage_day_first }
+  if action.comes_after_storage() and @can_add_storage_day(now) { fail StorageDayFirst {} }
 
   match action {
     :work(work) => @do_work(work, now)
