@@ -1,6 +1,5 @@
 // The one path by which a stored ticket changes.
 import error
-import maps
 import sql
 import server/db { Tx }
 import server/db_group
@@ -58,9 +57,9 @@ fn apply_after_storage(edit tx: Tx, id: Int, action: Action) {
   }
 }
 
-spec fn has_queued_offer(id: Int, offer_id: Int, corrections: Int) -> Bool {
+spec fn has_queued(id: Int, topic: Topic, corrections: Int) -> Bool {
   any notices.queue(_, notice) returned _ {
-    notice == Notice { ticket_id: id, topic: :offer(offer_id), corrections }
+    notice.ticket_id == id and notice.topic == topic and notice.corrections == corrections
   }
 }
 
@@ -70,39 +69,22 @@ fn apply(edit tx: Tx, id: Int, action: Action) {
   claim before db_group.key(values) { values.size == 1 and values[0] == "{id}" }
   claim if succeeds { db_group.update returned _ }
 
+  // It's this action that's made, so a claim about who may ask for one also covers `Repair.apply`.
+  claim before Repair.apply(_, done, _) { done == action }
+
   // Nothing is written here but the group, and the library's own tables.
   claim never uses db.Db.write except [db_group.update]
 
-  // If the change calls for mail, that's queued with it, for this ticket and its saved total.
+  // Each mail that the change calls for is queued with it, for this ticket as it was saved.
   claim if succeeds {
     after db_group.update<Repair, Mailing> returned (mailing, saved) {
-      not mailing.of_total or any notices.queue(_, notice) returned _ {
-        notice.ticket_id == id
-          and notice.topic == :total(saved.ticket.estimate_cents)
-          and notice.corrections == saved.ticket.corrections
-      }
+      every topic in mailing.topics(saved) { has_queued(id, topic, saved.ticket.corrections) }
     }
   }
 
-  // So is the mail for a new offer.
+  // A new offer always gets one.
   claim if succeeds and action is :work(:make_offer(_)) {
-    after db_group.update<Repair, Mailing> returned (_, saved) {
-      any notices.queue(_, notice) returned _ {
-        notice.ticket_id == id
-          and notice.topic is :offer(_)
-          and notice.corrections == saved.ticket.corrections
-      }
-    }
-  }
-
-  // A new address is also sent each offer that's open.
-  claim if succeeds {
-    after db_group.update<Repair, Mailing> returned (mailing, saved) {
-      every open_id, offer in saved.offers {
-        not (mailing.to_new_address and offer.status is :open)
-          or has_queued_offer(id, open_id, saved.ticket.corrections)
-      }
-    }
+    after db_group.update<Repair, Mailing> returned (mailing, _) { mailing.of_offers is :newest }
   }
 
   now = Clock.now()
@@ -132,25 +114,10 @@ fn apply(edit tx: Tx, id: Int, action: Action) {
   )
 
   corrections = saved.ticket.corrections
-  if mailing.to_new_address {
-    for offer_id, offer in saved.offers {
-      invariant every done_id, done in saved.offers {
-        _rest.has(done_id) or done.status is not :open or has_queued_offer(id, done_id, corrections)
-      }
+  topics = mailing.topics(saved)
+  for at, topic in topics {
+    invariant every done in topics[..at] { has_queued(id, done, corrections) }
 
-      if offer.status is :open {
-        notices.queue(edit tx, Notice { ticket_id: id, topic: :offer(offer_id), corrections })
-      }
-    }
-  }
-
-  if mailing.of_total {
-    topic = Topic.total(saved.ticket.estimate_cents)
-    notices.queue(edit tx, Notice { ticket_id: id, topic, corrections })
-  }
-
-  if action is :work(:make_offer(_)) {
-    topic = Topic.offer(maps.last_key(saved.offers))
     notices.queue(edit tx, Notice { ticket_id: id, topic, corrections })
   }
 }

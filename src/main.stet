@@ -36,7 +36,7 @@ claim never uses auth.any_sign_in_as except [confirming.confirm]
 claim never uses session.begin except [confirming.confirm]
 
 // An answer is only given in the name of the customer who signed in for this request.
-claim before Repair.apply(_, action, _) inside http.run_route, storage.add_day {
+claim before changes.apply(_, _, action) inside http.run_route, storage.add_day {
   if action is :answer(email, _) {
     any http.SignedIn<Text>.owner(caller) returned owner {
       caller.role == Int(Role.customer) and owner.id == email
@@ -45,14 +45,14 @@ claim before Repair.apply(_, action, _) inside http.run_route, storage.add_day {
 }
 
 // It's for the total in the request's body.
-claim before Repair.apply(_, action, _) inside http.run_route, storage.add_day {
+claim before changes.apply(_, _, action) inside http.run_route, storage.add_day {
   if action is :answer(_, :approve(cents) | :decline(cents) | :accept_offer(_, cents)) {
     any http.has_read<answers.ShownTotal>(_, _, sent) returned _ { sent.total_cents == cents }
   }
 }
 
 // An answer to an offer is for the one in the request's path.
-claim before Repair.apply(_, action, _) inside http.run_route, storage.add_day {
+claim before changes.apply(_, _, action) inside http.run_route, storage.add_day {
   if action is :answer(_, :accept_offer(id, _) | :reject_offer(id)) {
     any http.has_read<Int>(_, name, sent) returned _ { name == "offer_id" and sent == id }
   }

@@ -1,6 +1,6 @@
 // The rules of a repair, as plain code on plain values. Every change to a ticket is an Action, and
 // goes through `Repair.apply`, so the claims there also cover any action that's added later.
-part offers
+part mailing, offers
 
 import json { Json }
 import maps
@@ -229,12 +229,6 @@ spec fn Action.names_line(self, id: Int) -> Bool {
 }
 
 // ## Changing a ticket
-
-// What a mail asks the customer to answer.
-pub type Topic = total(cents: Int) | offer(id: Int)
-
-// What a change calls for. A new address has had none of the ticket's mail, so it needs it again.
-pub data Mailing { of_total: Bool, to_new_address: Bool }
 
 // A refused action may leave the repair half changed, so the caller has to discard it.
 pub fn Repair.apply(edit self, action: Action, now: Moment) -> Mailing {
@@ -542,10 +536,16 @@ pub fn Repair.apply(edit self, action: Action, now: Moment) -> Mailing {
           or @ticket.email != was.ticket.email))
   }
 
-  claim if succeeds { result.to_new_address == (@ticket.email != was.ticket.email) }
+  // A new offer is mailed, and a new address is mailed each offer that's open.
+  claim if succeeds {
+    (result.of_offers is :newest) == (action is :work(:make_offer(_)))
+  }
 
-  asked_before = @ticket.total_to_answer()
-  to_new_address = action is :work(:correct_email(email, _)) and email != @ticket.email
+  claim if succeeds {
+    (result.of_offers is :all_open) == (@ticket.email != was.ticket.email)
+  }
+
+  before = copy @ticket
 
   // This comes first, so that a stranger learns nothing from the other refusals.
   if action is :answer(email, _) and email != @ticket.email { fail Refusal.not_their_ticket }
@@ -569,8 +569,7 @@ pub fn Repair.apply(edit self, action: Action, now: Moment) -> Mailing {
   }
 
   @lapse_offers(edited_id: if action is :work(:replace_line(id, _)) { id } else { none })
-  is_new_question = to_new_address or @ticket.total_to_answer() != asked_before
-  Mailing { of_total: @ticket.status.awaits_answer and is_new_question, to_new_address }
+  mailing_for(action, before, @ticket)
 }
 
 // Whether the storage days that are due have to be added before this action.
@@ -583,10 +582,6 @@ fn Action.comes_after_storage(self) -> Bool {
     :answer(_, :approve(_) | :decline(_)) => false
     :add_storage_day => false
   }
-}
-
-fn Ticket.total_to_answer(self) -> Total? {
-  if @status.awaits_answer { @estimate_cents } else { none }
 }
 
 fn Repair.do_work(edit self, work: Work, now: Moment) {
