@@ -1,11 +1,13 @@
 // This build, on databases that earlier releases left.
 import sql
-import server/scenarios { anonymous, becomes_true, start }
+import server/scenarios { anonymous, becomes_true, set_peer, start }
+import server/test_db
 import /src/database { first_release, with_corrections }
-import /src/main { by_hand, with_database }
+import /src/main { by_hand, with_database, with_server }
 import ./helpers/replies { address_changes, approved_totals, approvers, line_totals, offers }
 import ./helpers/requests {
-  accept, answer, confirmed, correct, line, mechanic, offer, open_offers, tell, ticket,
+  accept, answer, confirmed, correct, line, mechanic, offer, offer_part, open_offers, quoted, tell,
+  ticket,
 }
 
 with main
@@ -88,5 +90,19 @@ test "a ticket with blank text and an unrecorded correction goes on working" {
 
     expect address_changes(correct(1, "bo@example.com"))
       == ["ann@example.com to bo@example.com by max"]
+  })
+}
+
+// Mail may be waiting during an upgrade, so the next build has to find these jobs and read them.
+test "waiting mail is saved as earlier releases saved it" {
+  with_server(() => {
+    set_peer("smtp", :down)
+    id = quoted("ann", 8_000)
+    bell = offer_part(id, 500)
+    jobs = test_db.rows("select queue || ' ' || owner || ' ' || value from st_jobs order by queue")
+    expect jobs.map(row => copy row[0]) == [
+      "notices {id} \{\"ticket_id\":{id},\"total_cents\":8000,\"corrections\":0}",
+      "offer_notices {id} \{\"ticket_id\":{id},\"offer_id\":{bell},\"corrections\":0}",
+    ]
   })
 }
