@@ -96,7 +96,7 @@ fn apply(edit tx: Tx, id: Int, action: Action) {
     Repair.is_valid,
     stored => {
       // What's saved is just what `Repair.apply` made of what was loaded, and never a refusal.
-      claim before Repair.apply(given, done, _) { identical(given, old stored) and done == action }
+      claim before Repair.apply(given, _, _) { identical(given, old stored) }
       claim if succeeds {
         Repair.apply.calls.size == 1
           and any Repair.apply(left, _, _) returned calls_for_mail {

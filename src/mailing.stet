@@ -1,4 +1,4 @@
-// Which mail a change calls for. The claims about when it does are on `Repair.apply`.
+// Which mail a change calls for. The claims about when it does are in claims.stet.
 part of repair
 
 // What a mail asks the customer to answer.

@@ -1,4 +1,4 @@
-// Extra work that a customer can take or leave. The claims about it are on `Repair.apply`.
+// Extra work that a customer can take or leave. The claims about it are in claims.stet.
 part of repair
 
 const max_offers = 50
