@@ -42,7 +42,7 @@ None.
 - `address_changes` has no entry for a correction from before that record was kept, or for an address that's changed by hand in Postgres. No mail is sent again for a change by hand.
 
 ### Mail
-- An offer's mail gives its reason, the lines offered and replaced, how much more or less it costs, its total if accepted, any approval that counts, and where to answer. That total includes storage days that are due but not yet added. If it moves later, the mail isn't sent again.
+- An offer's mail gives its reason, the lines offered and replaced, how much more or less it costs, its total if accepted, any approval that counts, and where to answer. It says that accepting approves the whole new total, and that saying no doesn't cancel the repair. The total includes storage days that are due but not yet added. If that moves later, the mail isn't sent again.
 - Mail isn't sent for a total that has been answered or replaced, for an offer that has ended, or for a ticket that's been canceled or erased. It can be called back until its last line goes to the relay, and not after.
 - Mail is retried for at least 30 days, and every 6 hours if the relay rejects it, which only the log shows. It may arrive twice, and names no currency.
 
